@@ -1,0 +1,26 @@
+# Notes
+
+## Open questions about the spec
+- **What did the analysts' function do, line by line?** It wasn't supplied, so
+  analysts/three_passes.py was written from the spec's description, with the treasury stock method
+  for options. If the real one differs, the old figures in every comparison will too.
+- **Does the offer have to cover the bonds that are repaid?** Taken as yes, since payments to *all*
+  holders add up to it. Other debt, cash, fees and taxes are outside it.
+- **Do option holders pay their exercise price in?** Taken as no: they're paid the price less the
+  exercise price. Paying it in would give the same price and the same net payments, but the gross
+  payments would add up to more than the offer.
+- **What if the offer is less than the bonds' face value?** The bonds rank equally and share all of
+  it by face value. The price is 0.
+- **Can part of a bond convert?** Each row is repaid or converted whole. Splitting one could only
+  make sense at exactly its conversion price, where both pay the same, and there it's repaid.
+
+## Rules that must always hold
+1. The payments to all holders add up to the offer, to the cent.
+2. An option is exercised when the final price is above its exercise price, and only then.
+3. A bond is repaid or converted, whichever pays its holder more, and is never paid both ways.
+4. Everyone is paid at the one exact price, to within a cent, and nobody is asked to pay.
+5. No share or option gets anything until every bond has had its face value.
+6. The old function never affects the exact answer, and "too much" or "too little" is just what it
+   assigned less what's really due.
+
+## Other rules
