@@ -24,3 +24,8 @@
    assigned less what's really due.
 
 ## Other rules
+- A cap table needs at least one row of ordinary shares.
+- Share counts are whole numbers, so a bond's conversion is given as a count and not as a price.
+- Every option counts as vested. Leave out any that the deal cancels.
+- A number with too many decimal places is refused, and never rounded.
+- Headings may be in any order or case. Other columns, blank rows and spaces around a cell are ignored.

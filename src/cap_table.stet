@@ -1,0 +1,74 @@
+// Reads a cap table, the list of who holds what, from CSV.
+import csv
+import unicode
+import ./securities { Amount, ExercisePrice, Security, ShareCount }
+
+pub data Holding { holder: Text, security: Security }
+
+// Without ordinary shares, an offer that only just covers the bonds would have no single price.
+pub type CapTable { pub readonly holdings: List<Holding> }
+  claim @holdings.any(holding => holding.security is :shares(_))
+
+pub table Mistake  | message: Str {
+  no_holder        | "the holder is blank"
+  terms_of_shares  | "shares take no exercise_price or face_value"
+  terms_of_options | "options need an exercise_price, and take no face_value"
+  terms_of_bond    | "a bond needs a face_value, and takes no exercise_price"
+}
+
+pub data BadRow { line: Size, mistake: Mistake }
+
+pub BadRow is Shown {
+  fn text(self) -> Text { "{@mistake.message}, on line {@line}" }
+}
+
+pub data NoShares {}
+
+pub NoShares is Shown {
+  fn text(self) -> Text { "no row has the kind shares, so there's no share to price" }
+}
+
+type Kind = shares | options | bond
+
+data Row {
+  holder: Text,
+  kind: Kind,
+  shares: ShareCount,
+  exercise_price: ExercisePrice?,
+  face_value: Amount?,
+}
+
+Row is csv.Csv
+
+fn Row.security(self) -> Security {
+  match (@kind, @exercise_price, @face_value) {
+    (:shares, none, none) => :shares(@shares)
+    (:options, some(exercise_price), none) => :options(@shares, exercise_price)
+    (:bond, none, some(face_value)) => :bond(@shares, face_value)
+    (:shares, _, _) => fail Mistake.terms_of_shares
+    (:options, _, _) => fail Mistake.terms_of_options
+    (:bond, _, _) => fail Mistake.terms_of_bond
+  }
+}
+
+fn Row.holding(self) -> Holding {
+  holder = unicode.trim(@holder)
+  if holder.is_empty() { fail Mistake.no_holder }
+  Holding { holder, security: @security() }
+}
+
+pub fn CapTable.read(text: Str) -> CapTable {
+  var reader = csv.named_reader(text, ','), holdings = List<Holding>()
+  reader.rename_columns(name => name.trim().lower_ascii())
+  while reader.next() {
+    // A spreadsheet saves a blank row as a line of commas.
+    if reader.row.all(cell => cell.is_blank()) { continue }
+
+    row = reader.decode<Row>(csv.RecordOptions { trim_cells: true })
+    holding = row.holding() catch mistake { fail BadRow { line: reader.line, mistake } }
+    holdings.push(holding)
+  }
+
+  if not holdings.any(holding => holding.security is :shares(_)) { fail NoShares {} }
+  CapTable { holdings }
+}

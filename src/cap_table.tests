@@ -1,0 +1,52 @@
+const header = "holder,kind,shares,exercise_price,face_value\n"
+
+// Returns the message for a table whose third line is `row`.
+fn refusal(row: Str) -> Text {
+  _ = CapTable.read("{header}Ann,shares,1,,\n{row}\n") catch e { return "{e}" }
+  "accepted"
+}
+
+test "each kind of holding is read" {
+  rows = "Ann,shares,1000,,\nBo,options,500,0.000001,\n\"Fund, LP\",bond,250,,5000.50\n"
+  expect CapTable.read(header + rows).holdings == [
+    Holding { holder: "Ann", security: :shares(1000) },
+    Holding { holder: "Bo", security: :options(500, 0.000001) },
+    Holding { holder: "Fund, LP", security: :bond(250, 5000.50) },
+  ]
+}
+
+test "a spreadsheet's export is read" {
+  text = "\u{feff}Note, Kind,Holder,Shares,Face_Value,Exercise_Price\r\n,,,,,\r\nx, shares , Ann ,7, ,\r\n"
+  expect CapTable.read(text).holdings == [Holding { holder: "Ann", security: :shares(7) }]
+}
+
+test "a row needs a holder, and just the terms of its kind" {
+  expect refusal(" ,shares,1,,") == "the holder is blank, on line 3"
+  expect refusal(each("Bo,shares,1,2,", "Bo,shares,1,,2"))
+    == "shares take no exercise_price or face_value, on line 3"
+  expect refusal(each("Bo,options,1,,", "Bo,options,1,2,2"))
+    == "options need an exercise_price, and take no face_value, on line 3"
+  expect refusal(each("Bo,bond,1,,", "Bo,bond,1,2,2"))
+    == "a bond needs a face_value, and takes no exercise_price, on line 3"
+}
+
+test "a number that doesn't fit is refused, and never rounded" {
+  expect refusal("Bo,shares,0,,") == "shares: must be at least 1, on line 3"
+  expect refusal(each("Bo,shares,1.5,,", "Bo,shares,9223372036854775808,,"))
+    == "shares: must be a whole number, on line 3"
+  expect refusal("Bo,options,1,-1,") == "exercise_price: can't be negative, on line 3"
+  expect refusal("Bo,bond,1,,-1") == "face_value: can't be negative, on line 3"
+  expect refusal("Bo,bond,1,,1.001")
+    == "face_value: must be a number with at most 2 decimal places, on line 3"
+}
+
+test "an unknown kind or a short row is refused" {
+  expect refusal("Bo,warrant,1,,")
+    == "kind: must be one of the allowed values (shares, options, bond), on line 3"
+  expect refusal("Bo,shares,1")
+    == "a row has a different number of cells than the header, on line 3"
+}
+
+test "a table needs ordinary shares" {
+  expect CapTable.read(each("", header, "{header}Bo,options,1,2,\n")) fails NoShares {}
+}

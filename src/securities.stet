@@ -1,0 +1,15 @@
+// What can be held in the company that's being bought, and what can become of it.
+
+pub type Money = Decimal(2)
+pub type Amount = Money where it >= 0, "can't be negative"
+
+// Stock splits and penny warrants leave exercise prices with fractions of a cent.
+pub type PerShare = Decimal(6)
+pub type ExercisePrice = PerShare where it >= 0, "can't be negative"
+
+pub type ShareCount = Int where it >= 1, "must be at least 1"
+
+pub type Security =
+  | shares(count: ShareCount)
+  | options(count: ShareCount, exercise_price: ExercisePrice)
+  | bond(converts_into: ShareCount, face_value: Amount)
