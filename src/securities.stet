@@ -13,3 +13,11 @@ pub type Security =
   | shares(count: ShareCount)
   | options(count: ShareCount, exercise_price: ExercisePrice)
   | bond(converts_into: ShareCount, face_value: Amount)
+
+// What a holder is owed whatever the price is, which is nothing except for a bond.
+pub fn Security.face_value(self) -> Amount {
+  match self {
+    :shares(_) | :options(_, _) => 0
+    :bond(_, face_value) => face_value
+  }
+}

@@ -1,0 +1,40 @@
+// An exact price per share. It's seldom a whole number of cents, so it's kept as a fraction.
+import big { Integer }
+
+pub const micros_per_cent = 10_000
+
+// `micros` millionths of the currency's unit, spread over `shares` shares. It's never reduced,
+// since `pooled_with` needs to know how many shares there are.
+pub type Price { pub readonly micros: Integer, pub readonly shares: Integer }
+  claim @micros.value() >= 0 and @shares.value() > 0
+
+pub fn Price.new(take micros: Integer, take shares: Integer) -> Price {
+  proved require micros.value() >= 0 and shares.value() > 0
+
+  Price { micros, shares }
+}
+
+pub fn Price.zero() -> Price { Price(Integer.from_int(0), Integer.from_int(1)) }
+
+pub spec fn Price.exceeds(self, other: Price) -> Bool {
+  @micros.value() * other.shares.value() > other.micros.value() * @shares.value()
+}
+
+pub fn Price.is_above(self, other: Price) -> Bool {
+  claim result == @exceeds(other)
+
+  @micros.mul(other.shares).compare(other.micros.mul(@shares)) > 0
+}
+
+// Spreads the money of both over the shares of both, which gives a price between the two.
+pub fn Price.pooled_with(self, other: Price) -> Price {
+  claim result.micros.value() == @micros.value() + other.micros.value()
+  claim result.shares.value() == @shares.value() + other.shares.value()
+  claim if @exceeds(other) { result.exceeds(other) }
+
+  Price(@micros.add(other.micros), @shares.add(other.shares))
+}
+
+pub proof fn prices_are_ordered(high: Price, middle: Price, low: Price) {
+  claim if high.exceeds(low) { high.exceeds(middle) or middle.exceeds(low) }
+}

@@ -1,0 +1,95 @@
+// Finds the price at which what everyone is due adds up to the offer.
+//
+// Each security has a threshold, the price above which it takes part as shares. Between two
+// neighboring thresholds the share count is fixed, so the price there is a single division.
+part proofs/solver
+
+import big { Integer }
+import ./price { Price, micros_per_cent, prices_are_ordered }
+import ./securities { Amount, Security }
+
+// What a security is worth at a price, in millionths, and times `price.shares` to keep it whole.
+// Only claims use this, and it knows nothing of thresholds.
+pub spec fn worth(security: Security, price: Price) -> Int {
+  micros = price.micros.value()
+  scale = price.shares.value()
+  match security {
+    :shares(count) => count * micros
+    :options(count, exercise_price) => count * max(micros - exercise_price.units * scale, 0)
+    :bond(count, face_value) => max(count * micros, face_value.units * 10_000 * scale)
+  }
+}
+
+// In cents.
+pub spec fn total_debt(securities: [Security]) -> Int {
+  securities.sum(security => security.face_value().units)
+}
+
+// Its `micros` is what the holder gives up to take part, and its `shares` is what they get for
+// that.
+pub fn threshold_of(security: Security) -> Price {
+  claim is_threshold(result, security)
+
+  match security {
+    :shares(count) => Price(Integer.from_int(0), Integer.from_int(count))
+    :options(count, exercise_price) => {
+      Price(Integer.from_int(exercise_price.units).mul_int(count), Integer.from_int(count))
+    }
+    :bond(count, face_value) => {
+      Price(Integer.from_int(face_value.units).mul_int(micros_per_cent), Integer.from_int(count))
+    }
+  }
+}
+
+// The face value of all the bonds, in cents.
+pub fn debt_of(securities: [Security]) -> Integer {
+  claim result.value() == total_debt(securities)
+
+  var debt = Integer.from_int(0)
+  for security in securities { debt = debt.add_int(security.face_value().units) }
+  debt
+}
+
+pub fn exact_price(securities: [Security], offer: Amount) -> Price {
+  require not securities.is_empty()
+
+  claim if offer.units >= total_debt(securities) {
+    securities.sum(security => worth(security, result))
+      == offer.units * 10_000 * result.shares.value()
+  }
+
+  claim if offer.units <= total_debt(securities) { result.micros.value() == 0 }
+
+  surplus = Integer.from_int(offer.units).sub(debt_of(securities)).mul_int(micros_per_cent)
+  if surplus.sign() <= 0 { return Price.zero() }
+
+  var thresholds = securities.map(security => threshold_of(security))
+  spec unsorted = thresholds
+  proof can_be_sorted(thresholds)
+  thresholds.sort_with((a, b) => b.is_above(a))
+  price = climb(thresholds, surplus)
+  proof permutation_sum(thresholds, unsorted, threshold => gain(threshold, price))
+  proof worth_is_debt_and_gains(securities, unsorted, price)
+  price
+}
+
+// Lets the securities in from the lowest threshold up. Each one lowers the price, but never as far
+// as its own threshold, so none has to be let out again.
+fn climb(thresholds: [Price], surplus: Integer) -> Price {
+  proved require surplus.value() > 0 and is_rising(thresholds)
+  claim thresholds.sum(threshold => gain(threshold, result))
+    == surplus.value() * result.shares.value()
+
+  var price = Price(surplus.add(thresholds[0].micros), thresholds[0].shares), admitted = 1
+  while admitted < thresholds.size and price.is_above(thresholds[admitted]) {
+    invariant 1 <= admitted <= thresholds.size and price.exceeds(thresholds[admitted - 1])
+    invariant price.micros.value() == surplus.value() + total_micros(thresholds[..admitted])
+    invariant price.shares.value() == total_shares(thresholds[..admitted])
+
+    price = price.pooled_with(thresholds[admitted])
+    admitted += 1
+  }
+
+  proof gains_in_interval(thresholds, admitted, price)
+  price
+}
