@@ -29,3 +29,5 @@
 - Every option counts as vested. Leave out any that the deal cancels.
 - A number with too many decimal places is refused, and never rounded.
 - Headings may be in any order or case. Other columns, blank rows and spaces around a cell are ignored.
+- Payments are rounded down to the cent, and the spare cents go to the rows that lost the most. The
+  earlier row wins a tie.

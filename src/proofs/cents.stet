@@ -1,0 +1,42 @@
+// Why no cent that's left over goes to an amount that was already whole.
+part of cents
+
+spec fn is_split(numerator: Int, denominator: Int, quotient: Int, remainder: Int) -> Bool {
+  quotient * denominator + remainder == numerator and quotient >= 0 and 0 <= remainder < denominator
+}
+
+// Each loss is under a cent, so it takes at least `left_over` of them to add up to that many cents.
+proof fn enough_have_lost(losses: [Integer], by_loss: [Int], left_over: Int, cent: Int) {
+  require cent > 0, total_of(losses) == left_over * cent
+  require every loss in losses { 0 <= loss.value() < cent }
+  require by_loss.all_distinct(at => at), every at in 0..losses.size { by_loss.has(at) }
+  require by_loss.size == losses.size, every at in by_loss { 0 <= at < losses.size }
+  require every i in 0..by_loss.size {
+    every j in 0..i { losses[by_loss[j]].value() >= losses[by_loss[i]].value() }
+  }
+
+  claim 0 <= left_over <= losses.size
+  claim every rank in 0..left_over { losses[by_loss[rank]].value() > 0 }
+
+  sum_bounds(losses, loss => loss.value(), 0, cent)
+  prove 0 <= left_over <= losses.size
+  prove every at in by_loss + range_list(0, losses.size) {
+    by_loss.count_of(at) == range_list(0, losses.size).count_of(at)
+  } by {
+    counted_once(by_loss, at)
+    counted_once(range_list(0, losses.size), at)
+  }
+
+  permutation_sum(by_loss, range_list(0, losses.size), at => losses[at].value())
+  prove range_list(0, losses.size).sum(at => losses[at].value()) == total_of(losses)
+  if left_over > 0 and losses[by_loss[left_over - 1]].value() == 0 {
+    sum_bounds(by_loss[..left_over - 1], at => losses[at].value(), 0, cent)
+    sum_bounds(by_loss[left_over - 1..], at => losses[at].value(), 0, 0)
+    prove false
+  }
+}
+
+proof fn counted_once(indexes: [Int], at: Int) {
+  require indexes.all_distinct(index => index)
+  claim indexes.count_of(at) == if indexes.has(at) { 1 } else { 0 }
+}
