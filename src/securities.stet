@@ -21,3 +21,15 @@ pub fn Security.face_value(self) -> Amount {
     :bond(_, face_value) => face_value
   }
 }
+
+pub table Outcome | label: Str {
+  sold            | "sold"
+  exercised       | "exercised"
+  lapsed          | "lapsed"
+  converted       | "converted"
+  repaid          | "repaid"
+  part_repaid     | "part repaid"
+}
+
+// A payment has one outcome, so no bond can be both repaid and converted.
+pub data Payment { outcome: Outcome, amount: Amount }

@@ -1,0 +1,31 @@
+// Why rounding to cents leaves each security paid by its terms.
+part of settlement
+
+spec fn is_chosen(outcome: Outcome, security: Security, price: Price) -> Bool {
+  micros = price.micros.value()
+  scale = price.shares.value()
+  match security {
+    :shares(_) => outcome is :sold
+    :options(_, exercise_price) => {
+      if micros > exercise_price.units * scale { outcome is :exercised } else { outcome is :lapsed }
+    }
+    :bond(count, face_value) => {
+      if count * micros > face_value.units * 10_000 * scale {
+        outcome is :converted
+      } else {
+        outcome is :repaid
+      }
+    }
+  }
+}
+
+proof fn rounding_keeps_terms(security: Security, payment: Payment, price: Price) {
+  require is_chosen(payment.outcome, security, price)
+  require is_within_a_cent(
+    payment.amount.units,
+    worth(security, price),
+    10_000 * price.shares.value(),
+  )
+  claim is_paid_in_full(security, payment, price)
+  claim payment.amount >= security.face_value()
+}

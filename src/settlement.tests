@@ -1,0 +1,102 @@
+import ./securities { PerShare }
+
+fn paid(securities: [Security], offer: Amount) -> Text {
+  settle(securities, offer).payments
+    .map(payment => "{payment.outcome.label} {payment.amount}")
+    .join(", ")
+}
+
+test "an option is exercised a cent above its exercise price, and not at it" {
+  securities: List<Security> = [:shares(1000), :options(3000, 10)]
+  expect paid(securities, 10_000) == "sold 10000.00, lapsed 0.00"
+  expect paid(securities, 10_000.01) == "sold 10000.00, exercised 0.01"
+  expect paid(securities, 20_000) == "sold 12500.00, exercised 7500.00"
+}
+
+test "a bond is repaid up to its conversion price, and converted above it" {
+  securities: List<Security> = [:shares(1000), :bond(250, 5_000)]
+  expect paid(securities, 5_000) == "sold 0.00, repaid 5000.00"
+  expect paid(securities, 25_000) == "sold 20000.00, repaid 5000.00"
+  expect paid(securities, 25_000.05) == "sold 20000.04, converted 5000.01"
+}
+
+test "bonds share an offer that doesn't cover them" {
+  securities: List<Security> = [:shares(1), :options(1, 0), :bond(1, 100), :bond(99, 200)]
+  expect paid(securities, 100) == "sold 0.00, lapsed 0.00, part repaid 33.33, part repaid 66.67"
+  expect paid(securities, 0) == "sold 0.00, lapsed 0.00, part repaid 0.00, part repaid 0.00"
+}
+
+test "the largest numbers don't overflow" {
+  most = Int.max_value()
+  securities: List<Security> = [
+    :shares(most),
+    :shares(most),
+    :options(most, PerShare.units(most)),
+    :bond(most, Money.units(most - 2)),
+  ]
+  expect paid(securities, Money.units(most))
+    == "sold 0.01, sold 0.01, lapsed 0.00, repaid 92233720368547758.05"
+}
+
+// The model below works in whole cents, and small ones, so that thresholds often tie.
+type Few = Int where 1 <= it <= 6
+type Cents = Int where 0 <= it <= 12
+type SmallOffer = Int where 0 <= it <= 200
+data Right { is_bond: Bool, count: Few, cents: Cents }
+type Rights = List<Right> where it.size <= 6
+
+// With these rights used and no others, returns the money and the shares that it's spread over.
+fn pool(shares: Int, rights: [Right], offer: Int, is_used: [Bool]) -> (Int, Int) {
+  var money = offer, count = shares
+  for i, right in rights {
+    if is_used[i] { count += right.count }
+    if is_used[i] and not right.is_bond { money += right.count * right.cents }
+    if not is_used[i] and right.is_bond { money -= right.cents }
+  }
+
+  (money, count)
+}
+
+// Tries every set of decisions, and returns those that no holder would want to change.
+fn stable_decisions(shares: Int, rights: [Right], offer: Int) -> List<List<Bool>> {
+  var stable = List<List<Bool>>()
+  for bits in 0..(1 << rights.size) {
+    is_used = List.filled_by(rights.size, i => ((bits >> i) & 1) == 1)
+    (money, count) = pool(shares, rights, offer, is_used)
+    wanted = rights.map(
+      right => (if right.is_bond { right.count * money } else { money }) > right.cents * count
+    )
+    if money >= 0 and wanted == is_used { stable.push(is_used) }
+  }
+
+  stable
+}
+
+test "it agrees with trying every set of decisions" (
+  shares: Few,
+  rights: Rights,
+  offer: SmallOffer,
+) {
+  var securities = rights.map(right => {
+    if right.is_bond {
+      Security.bond(right.count, Money.units(right.cents))
+    } else {
+      Security.options(right.count, PerShare.units(right.cents * 10_000))
+    }
+  })
+
+  securities.push(:shares(shares))
+  settlement = settle(securities, Money.units(offer))
+  expect settlement.payments.sum(payment => payment.amount.units) == offer
+
+  stable = stable_decisions(shares, rights, offer)
+  is_short = settlement.payments.any(payment => payment.outcome is :part_repaid)
+  expect stable.size == if is_short { 0 } else { 1 }
+  if is_short { return }
+
+  (money, count) = pool(shares, rights, offer, stable[0])
+  expect settlement.price.micros.mul_int(count) == settlement.price.shares.mul_int(money * 10_000)
+  expect settlement.payments[..rights.size].map(
+    payment => payment.outcome is :exercised | :converted
+  ) == stable[0]
+}
