@@ -93,3 +93,14 @@ fn climb(thresholds: [Price], surplus: Integer) -> Price {
   proof gains_in_interval(thresholds, admitted, price)
   price
 }
+
+// No second price uses up the same offer, so the order of the rows can't change the answer.
+pub proof fn price_is_unique(securities: [Security], offer: Amount, a: Price, b: Price) {
+  require securities.any(security => security is :shares(_))
+  require securities.sum(security => worth(security, a)) == offer.units * 10_000 * a.shares.value()
+  require securities.sum(security => worth(security, b)) == offer.units * 10_000 * b.shares.value()
+  claim not a.exceeds(b) and not b.exceeds(a)
+
+  if a.exceeds(b) { total_rises(securities, a, b) }
+  if b.exceeds(a) { total_rises(securities, b, a) }
+}

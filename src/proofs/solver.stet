@@ -89,3 +89,42 @@ proof fn worth_is_debt_and_gains(securities: [Security], thresholds: [Price], pr
     worth_is_face_value_and_gain(securities[last], thresholds[last], price)
   }
 }
+
+proof fn worth_rises(security: Security, high: Price, low: Price) {
+  require high.exceeds(low)
+  claim worth(security, high) * low.shares.value() >= worth(security, low) * high.shares.value()
+  claim if security is :shares(_) {
+    worth(security, high) * low.shares.value() > worth(security, low) * high.shares.value()
+  }
+
+  (high_micros, high_scale) = (high.micros.value(), high.shares.value())
+  (low_micros, low_scale) = (low.micros.value(), low.shares.value())
+  match security {
+    :shares(_) => {}
+    :options(count, exercise_price) => {
+      high_spread = max(high_micros - exercise_price.units * high_scale, 0)
+      low_spread = max(low_micros - exercise_price.units * low_scale, 0)
+      prove low_spread * high_scale <= high_spread * low_scale
+      mul_monotonic(low_spread * high_scale, high_spread * low_scale, count)
+    }
+    :bond(count, _) => {
+      mul_monotonic(low_micros * high_scale, high_micros * low_scale, count)
+      mul_monotonic(count * high_micros, worth(security, high), low_scale)
+    }
+  }
+}
+
+proof fn total_rises(securities: [Security], high: Price, low: Price) {
+  require high.exceeds(low)
+
+  spec rise = securities.sum(security => worth(security, high)) * low.shares.value()
+    - securities.sum(security => worth(security, low)) * high.shares.value()
+  claim rise >= 0
+  claim if securities.any(security => security is :shares(_)) { rise > 0 }
+
+  if securities.size > 0 {
+    last = securities.size - 1
+    total_rises(securities[..last], high, low)
+    worth_rises(securities[last], high, low)
+  }
+}
