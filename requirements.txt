@@ -1,0 +1,1 @@
+# files: analysts/three_passes.py
