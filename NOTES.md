@@ -31,3 +31,5 @@
 - Headings may be in any order or case. Other columns, blank rows and spaces around a cell are ignored.
 - Payments are rounded down to the cent, and the spare cents go to the rows that lost the most. The
   earlier row wins a tie.
+- Rows whose holders differ only in case belong to one holder, under the first spelling. A holder's
+  rows are netted before they count as too much or too little.
