@@ -35,6 +35,22 @@ pub fn Price.pooled_with(self, other: Price) -> Price {
   Price(@micros.add(other.micros), @shares.add(other.shares))
 }
 
+// To the nearest millionth, as in 16.666667.
+pub fn Price.rounded_text(self) -> Text {
+  micros_text(@micros.div_rounded(@shares, :half_up) else panic("a price has at least one share"))
+}
+
+// With nothing lost, as in 25,000 / 1,500.
+pub fn Price.exact_text(self) -> Text {
+  "{micros_text(@micros).without_trailing_zeros()} / {@shares.decimal().with_commas()}"
+}
+
+fn micros_text(micros: Integer) -> Text {
+  digits = micros.decimal().pad_start(7, '0')
+  point = digits.size - 6
+  "{digits[..point]}.{digits[point..]}".with_commas()
+}
+
 pub proof fn prices_are_ordered(high: Price, middle: Price, low: Price) {
   claim if high.exceeds(low) { high.exceeds(middle) or middle.exceeds(low) }
 }
