@@ -51,6 +51,7 @@ pub spec fn is_paid_short(security: Security, payment: Payment, offer: Int, debt
 pub fn settle(securities: [Security], offer: Amount) -> Settlement {
   require not securities.is_empty()
 
+  claim never panics except ["deep recursion"]  // The big library recurses, on huge numbers.
   claim result.payments.size == securities.size
   claim result.payments.sum(payment => payment.amount.units) == offer.units
 

@@ -22,7 +22,7 @@ pub spec fn worth(security: Security, price: Price) -> Int {
 
 // In cents.
 pub spec fn total_debt(securities: [Security]) -> Int {
-  securities.sum(security => security.face_value().units)
+  securities.sum(security => if security is :bond(_, face_value) { face_value.units } else { 0 })
 }
 
 // Its `micros` is what the holder gives up to take part, and its `shares` is what they get for
@@ -70,6 +70,10 @@ pub fn exact_price(securities: [Security], offer: Amount) -> Price {
   price = climb(thresholds, surplus)
   proof permutation_sum(thresholds, unsorted, threshold => gain(threshold, price))
   proof worth_is_debt_and_gains(securities, unsorted, price)
+
+  // The gains use up the surplus, and the face values use up the rest.
+  prove surplus.value() == (offer.units - total_debt(securities)) * 10_000
+  prove unsorted.sum(threshold => gain(threshold, price)) == surplus.value() * price.shares.value()
   price
 }
 
@@ -94,7 +98,7 @@ fn climb(thresholds: [Price], surplus: Integer) -> Price {
   price
 }
 
-// No second price uses up the same offer, so the order of the rows can't change the answer.
+// No second price uses up the same offer, so the order of the rows can't change the price.
 pub proof fn price_is_unique(securities: [Security], offer: Amount, a: Price, b: Price) {
   require securities.any(security => security is :shares(_))
   require securities.sum(security => worth(security, a)) == offer.units * 10_000 * a.shares.value()
