@@ -50,7 +50,3 @@ fn micros_text(micros: Integer) -> Text {
   point = digits.size - 6
   "{digits[..point]}.{digits[point..]}".with_commas()
 }
-
-pub proof fn prices_are_ordered(high: Price, middle: Price, low: Price) {
-  claim if high.exceeds(low) { high.exceeds(middle) or middle.exceeds(low) }
-}

@@ -5,7 +5,7 @@
 part proofs/solver
 
 import big { Integer }
-import ./price { Price, micros_per_cent, prices_are_ordered }
+import ./price { Price, micros_per_cent }
 import ./securities { Amount, Security }
 
 // What a security is worth at a price, in millionths, and times `price.shares` to keep it whole.
@@ -61,7 +61,11 @@ pub fn exact_price(securities: [Security], offer: Amount) -> Price {
   claim if offer.units <= total_debt(securities) { result.micros.value() == 0 }
 
   surplus = Integer.from_int(offer.units).sub(debt_of(securities)).mul_int(micros_per_cent)
-  if surplus.sign() <= 0 { return Price.zero() }
+  if surplus.sign() <= 0 {
+    zero = Price.zero()
+    proof worth_at_zero(securities, zero)  // This covers an offer that's exactly the debt.
+    return zero
+  }
 
   var thresholds = securities.map(security => threshold_of(security))
   spec unsorted = thresholds
@@ -86,6 +90,7 @@ fn climb(thresholds: [Price], surplus: Integer) -> Price {
 
   var price = Price(surplus.add(thresholds[0].micros), thresholds[0].shares), admitted = 1
   while admitted < thresholds.size and price.is_above(thresholds[admitted]) {
+    // The price stays above every threshold that has been let in.
     invariant 1 <= admitted <= thresholds.size and price.exceeds(thresholds[admitted - 1])
     invariant price.micros.value() == surplus.value() + total_micros(thresholds[..admitted])
     invariant price.shares.value() == total_shares(thresholds[..admitted])

@@ -19,20 +19,18 @@ proof fn enough_have_lost(losses: [Integer], by_loss: [Int], left_over: Int, cen
   claim every rank in 0..left_over { losses[by_loss[rank]].value() > 0 }
 
   sum_bounds(losses, loss => loss.value(), 0, cent)
-  prove 0 <= left_over <= losses.size
   prove every at in by_loss + range_list(0, losses.size) {
     by_loss.count_of(at) == range_list(0, losses.size).count_of(at)
   } by {
     counted_once(by_loss, at)
-    counted_once(range_list(0, losses.size), at)
   }
 
   permutation_sum(by_loss, range_list(0, losses.size), at => losses[at].value())
-  prove range_list(0, losses.size).sum(at => losses[at].value()) == total_of(losses)
+
+  // If the last to get a cent had lost nothing, the losses would add up to too little.
   if left_over > 0 and losses[by_loss[left_over - 1]].value() == 0 {
     sum_bounds(by_loss[..left_over - 1], at => losses[at].value(), 0, cent)
     sum_bounds(by_loss[left_over - 1..], at => losses[at].value(), 0, 0)
-    prove false
   }
 }
 

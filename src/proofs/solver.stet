@@ -31,13 +31,6 @@ spec fn is_rising(prices: [Price]) -> Bool {
 
 proof fn can_be_sorted(prices: [Price]) {
   claim is_strict_weak_order(prices, (a, b) => b.exceeds(a))
-  prove every a in prices {
-    every b in prices {
-      every c in prices { not c.exceeds(a) or b.exceeds(a) or c.exceeds(b) }
-    }
-  } by {
-    prices_are_ordered(c, b, a)
-  }
 }
 
 proof fn gains_below(thresholds: [Price], price: Price) {
@@ -57,14 +50,6 @@ proof fn gains_in_interval(thresholds: [Price], admitted: Int, price: Price) {
   claim thresholds.sum(threshold => gain(threshold, price))
     == price.micros.value() * total_shares(thresholds[..admitted])
       - total_micros(thresholds[..admitted]) * price.shares.value()
-
-  prove every i in 0..admitted { price.exceeds(thresholds[i]) } by {
-    prices_are_ordered(price, thresholds[i], thresholds[admitted - 1])
-  }
-
-  prove every i in admitted..thresholds.size { not price.exceeds(thresholds[i]) } by {
-    prices_are_ordered(price, thresholds[admitted], thresholds[i])
-  }
 
   gains_below(thresholds[..admitted], price)
   sum_bounds(thresholds[admitted..], threshold => gain(threshold, price), 0, 0)
@@ -90,6 +75,11 @@ proof fn worth_is_debt_and_gains(securities: [Security], thresholds: [Price], pr
   }
 }
 
+proof fn worth_at_zero(securities: [Security], zero: Price) {
+  require zero.micros.value() == 0 and zero.shares.value() == 1
+  claim securities.sum(security => worth(security, zero)) == total_debt(securities) * 10_000
+}
+
 proof fn worth_rises(security: Security, high: Price, low: Price) {
   require high.exceeds(low)
   claim worth(security, high) * low.shares.value() >= worth(security, low) * high.shares.value()
@@ -101,16 +91,12 @@ proof fn worth_rises(security: Security, high: Price, low: Price) {
   (low_micros, low_scale) = (low.micros.value(), low.shares.value())
   match security {
     :shares(_) => {}
-    :options(count, exercise_price) => {
+    :options(_, exercise_price) => {
       high_spread = max(high_micros - exercise_price.units * high_scale, 0)
       low_spread = max(low_micros - exercise_price.units * low_scale, 0)
       prove low_spread * high_scale <= high_spread * low_scale
-      mul_monotonic(low_spread * high_scale, high_spread * low_scale, count)
     }
-    :bond(count, _) => {
-      mul_monotonic(low_micros * high_scale, high_micros * low_scale, count)
-      mul_monotonic(count * high_micros, worth(security, high), low_scale)
-    }
+    :bond(count, _) => mul_monotonic(low_micros * high_scale, high_micros * low_scale, count)
   }
 }
 
