@@ -1,4 +1,78 @@
 # share-price
 
-Works out a takeover's exact price per share, with options and convertible bonds counted, and
-compares it with the analysts' older Python function. SPEC.md has the brief.
+Works out a takeover's exact price per share, with options and convertible bonds counted. It
+compares that with the analysts' older Python function, which guesses three times and stops, and
+shows who that function assigned too much or too little.
+
+## Running it
+Build it with `stet build`, which needs Python 3.11 or later and a C compiler. That writes tmp/main
+and the folder tmp/main.foreign, which has to stay beside it.
+
+Give it a cap table and one or more offers. An offer is the total that's paid to all holders. Each
+offer gets a table of payments, and a summary comes last.
+
+    $ tmp/main examples/deal.csv 200000000
+    Offer 200,000,000.00: exact price 14.375000 (201,250,000 / 14,000,000), old price 14.356713
+    Holder       Holding                                    Outcome           Payment  Old outcome     Old payment              Old error
+    Founders     6,000,000 shares                           sold        86,250,000.00  sold          86,140,277.47  109,722.53 too little
+    Founders     500,000 options at 2.5                     exercised    5,937,500.00  exercised      5,938,597.23      1,097.23 too much
+    Founders     in all                                                 92,187,500.00                92,078,874.70  108,625.30 too little
+    Investors    4,000,000 shares                           sold        57,500,000.00  sold          57,426,851.65   73,148.35 too little
+    Early staff  1,500,000 options at 4                     exercised   15,562,500.00  exercised     15,584,225.06     21,725.06 too much
+    Later staff  2,000,000 options at 12                    exercised    4,750,000.00  exercised      4,910,048.60    160,048.60 too much
+    Harbor Fund  bond of 30,000,000.00 or 2,000,000 shares  repaid      30,000,000.00  repaid        30,000,000.00                   none
+    Total                                                              200,000,000.00               200,000,000.01          0.01 too much
+
+             Offer  Exact price  Old price    Too much  Too little  Most overpaid             Most underpaid
+    200,000,000.00    14.375000  14.356713  181,773.66  181,773.65  Later staff (160,048.60)  Founders (108,625.30)
+
+The fraction after the exact price is its unrounded value: the offer, less the bonds that are repaid
+and plus the exercise money, over the shares that take part. The old function rounds each payment by
+itself, so it can be a cent off on a row even when its price is right.
+
+`--summary` prints just the comparison across offers.
+
+    $ tmp/main --summary examples/deal.csv 2e7 5e7 1e8 2.1e8 3e8
+             Offer  Exact price  Old price       Too much  Too little  Most overpaid                Most underpaid
+     20,000,000.00     0.000000   0.000000  10,000,000.00        0.00  Harbor Fund (10,000,000.00)  nobody
+     50,000,000.00     2.000000   2.000000           0.00        0.00  nobody                       nobody
+    100,000,000.00     6.437500   6.434953      21,473.41   21,473.41  Early staff (21,473.41)      Founders (11,285.62)
+    210,000,000.00    15.078125  15.059853     216,707.12  216,707.13  Later staff (187,983.38)     Founders (107,074.52)
+    300,000,000.00    20.703125  20.695876      85,974.67   85,974.68  Later staff (74,579.04)      Founders (42,479.90)
+
+It exits with 2 for a bad command line or cap table, and with 1 if the old function fails. One offer
+on 100,000 rows takes under a second.
+
+## The cap table
+It's a CSV file with these columns and `holder`. A holder may have several rows.
+
+| `kind` | `shares` | `exercise_price` (up to 6 places) | `face_value` (up to 2 places) |
+|-|-|-|-|
+| `shares` | how many are held | empty | empty |
+| `options` | how many they can buy | for each share | empty |
+| `bond` | how many it converts into | empty | what's owed if it's repaid |
+
+NOTES.md has the choices that were made where the spec is silent.
+
+## What's proved
+These hold for every list of securities and every offer (`settle`, in src/settlement.stet).
+- The payments add up to the offer, to the cent. None is negative, and no number overflows on the way.
+- An option is exercised just when the exact price is above its exercise price. Otherwise it gets nothing.
+- If the offer covers the bonds:
+  - What everyone is due at the exact price comes to the offer with no rounding, and no other price does that.
+  - A bond is converted if its shares are worth more than its face value, and is paid for those shares
+    alone. Otherwise it's paid exactly its face value.
+  - Each row's payment is less than a cent from what it's due.
+- If it doesn't, the price is 0, and the bonds share the offer by face value, each to within a cent.
+- No share or option is paid while any bond gets less than its face value.
+
+## What's only tested
+Reading the CSV, which rows get the spare cents, adding up each holder's rows, the comparison and
+the printing. test/reference.py checks the built program's payments against a separate solution in
+exact fractions. Nothing is proved about the Python. It runs in a sandbox, and each call is checked
+for one payment a row.
+
+## Where things are
+- analysts/three_passes.py is the old function, and src/old_method.stet and .py call it.
+- src/solver.stet finds the price, src/cents.stet rounds, and src/settlement.stet pays each row.
+- src/comparison.stet and src/report.stet compare the two answers and lay them out.
