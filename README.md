@@ -55,7 +55,7 @@ It's a CSV file with these columns and `holder`. A holder may have several rows.
 NOTES.md has the choices that were made where the spec is silent.
 
 ## What's proved
-These hold for every list of securities and every offer (`settle`, in src/settlement.stet).
+These hold of the exact answer for every cap table that's accepted, and every offer.
 - The payments add up to the offer, to the cent. None is negative, and no number overflows on the way.
 - An option is exercised just when the exact price is above its exercise price. Otherwise it gets nothing.
 - If the offer covers the bonds:
