@@ -1,4 +1,5 @@
 import ./old_method { ThreePasses }
+import ./securities { Money }
 
 fn table_of(rows: [Str]) -> CapTable {
   CapTable.read("holder,kind,shares,exercise_price,face_value\n" + rows.join("\n"))
@@ -43,4 +44,37 @@ test "what's due is the same whatever the old function says" (cents: Int, price:
   comparison = compare(table_of(["Ann,shares,1000,,", "Bo,options,3000,10,"]), 20_000)
   expect comparison.accounts.map(account => account.due()) == [1_250_000, 750_000]
   expect comparison.accounts[0].excess() == i128(cents) - 1_250_000
+}
+
+// Compares an offer of 10.00 a row, with an old function that's off by these cents on each row.
+fn with_errors(errors: [(Str, Int)]) -> Comparison {
+  payments = errors.map(((_, error)) => Assigned { outcome: :sold, cents: 1_000 + error })
+  ThreePasses.allocate.answer_next(Estimate { price: 10.0, payments })
+  rows = errors.map(((holder, _)) => "{holder},shares,1,,")
+  compare(table_of(rows.map(row => row[..])), Money.units(1_000 * errors.size))
+}
+
+fn named(comparison: Comparison) -> Text {
+  overpaid = comparison.most_overpaid()?.holder else "nobody"
+  underpaid = comparison.most_underpaid()?.holder else "nobody"
+  "{overpaid} over, {underpaid} under"
+}
+
+test "the holders with the largest errors are named, wherever they're listed" {
+  errors = [("Ann", 1), ("Bo", -1), ("Cy", 3), ("Di", -3), ("Ed", 2), ("Flo", -2)]
+  expect named(with_errors(errors)) == "Cy over, Di under"
+}
+
+test "of holders who tie, the one who's listed first is named" {
+  errors = [("Ann", 1), ("Bo", -1), ("Zed", 3), ("Yan", -3), ("Cy", 3), ("Di", -3)]
+  expect named(with_errors(errors)) == "Zed over, Yan under"
+}
+
+test "a tie goes by each holder's first row, and by the error over all their rows" {
+  expect named(with_errors([("Ann", 1), ("Bo", 3), ("Ann", 2)])) == "Ann over, nobody under"
+  expect named(with_errors([("Ann", -1), ("Bo", -3), ("Ann", -2)])) == "nobody over, Ann under"
+}
+
+test "a holder whose errors cancel out isn't named" {
+  expect named(with_errors([("Ann", 9), ("Bo", 1), ("Ann", -9)])) == "Bo over, nobody under"
 }
