@@ -17,23 +17,81 @@ pub data Comparison { offer: Amount, exact_price: Price, old_price: F64, account
 // The sums below are in cents. An excess is what the old function assigned less what's due, so it's
 // negative for a holder who was given too little.
 
-pub fn Line.excess(self) -> i128 { @assigned.cents - @due.amount.units }
+spec fn due_in(lines: [Line]) -> Int { lines.sum(line => line.due.amount.units) }
+spec fn assigned_in(lines: [Line]) -> Int { lines.sum(line => line.assigned.cents) }
+spec fn excess_in(lines: [Line]) -> Int { assigned_in(lines) - due_in(lines) }
 
-pub fn Account.due(self) -> i128 { @lines.sum(line => i128(line.due.amount.units)) }
-pub fn Account.assigned(self) -> i128 { @lines.sum(line => line.assigned.cents) }
-pub fn Account.excess(self) -> i128 { @assigned() - @due() }
+// True if `named` is the first of the accounts that are furthest off in one direction, or none if
+// no account is off that way. `sign` is 1 for too much, and -1 for too little.
+spec fn is_furthest_off(named: Account?, accounts: [Account], sign: Int) -> Bool {
+  match named {
+    none => every account in accounts { sign * excess_in(account.lines) <= 0 }
+    some(furthest) => {
+      error = sign * excess_in(furthest.lines)
+      error > 0
+        and every account in accounts { sign * excess_in(account.lines) <= error }
+        and furthest == accounts.first_where(account => sign * excess_in(account.lines) == error)
+    }
+  }
+}
 
-pub fn Comparison.due(self) -> i128 { @accounts.sum(account => account.due()) }
-pub fn Comparison.assigned(self) -> i128 { @accounts.sum(account => account.assigned()) }
+pub fn Line.excess(self) -> i128 {
+  claim result == excess_in([self])
 
-pub fn Comparison.too_much(self) -> i128 { @accounts.sum(account => max(account.excess(), 0)) }
-pub fn Comparison.too_little(self) -> i128 { @accounts.sum(account => max(-account.excess(), 0)) }
+  @assigned.cents - @due.amount.units
+}
+
+pub fn Account.due(self) -> i128 {
+  claim result == due_in(@lines)
+
+  @lines.sum(line => i128(line.due.amount.units))
+}
+
+pub fn Account.assigned(self) -> i128 {
+  claim result == assigned_in(@lines)
+
+  @lines.sum(line => line.assigned.cents)
+}
+
+pub fn Account.excess(self) -> i128 {
+  claim result == excess_in(@lines)
+
+  @assigned() - @due()
+}
+
+pub fn Comparison.due(self) -> i128 {
+  claim result == @accounts.sum(account => due_in(account.lines))
+
+  @accounts.sum(account => account.due())
+}
+
+pub fn Comparison.assigned(self) -> i128 {
+  claim result == @accounts.sum(account => assigned_in(account.lines))
+
+  @accounts.sum(account => account.assigned())
+}
+
+pub fn Comparison.too_much(self) -> i128 {
+  claim result == @accounts.sum(account => max(excess_in(account.lines), 0))
+
+  @accounts.sum(account => max(account.excess(), 0))
+}
+
+pub fn Comparison.too_little(self) -> i128 {
+  claim result == @accounts.sum(account => max(-excess_in(account.lines), 0))
+
+  @accounts.sum(account => max(-account.excess(), 0))
+}
 
 pub fn Comparison.most_overpaid(self) -> Account? {
+  claim is_furthest_off(result, @accounts, 1)
+
   @accounts.filter(account => account.excess() > 0).min_by(account => -account.excess())
 }
 
 pub fn Comparison.most_underpaid(self) -> Account? {
+  claim is_furthest_off(result, @accounts, -1)
+
   @accounts.filter(account => account.excess() < 0).min_by(account => account.excess())
 }
 
