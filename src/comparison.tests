@@ -78,3 +78,9 @@ test "a tie goes by each holder's first row, and by the error over all their row
 test "a holder whose errors cancel out isn't named" {
   expect named(with_errors([("Ann", 9), ("Bo", 1), ("Ann", -9)])) == "Bo over, nobody under"
 }
+
+// The claims say who's the same holder by `unicode.name_key`, as the code does, so this pins it.
+test "case and the way an accent is typed don't make another holder, but an accent does" {
+  errors = [("Zo\u{eb}", 1), ("Zoe", 2), ("ZO\u{cb}", 4), ("zoe\u{308}", 8), ("Zo e", 16)]
+  expect excesses(with_errors(errors)) == "Zo\u{eb} 13, Zoe 2, Zo e 16"
+}
