@@ -75,4 +75,5 @@ for one payment a row.
 ## Where things are
 - analysts/three_passes.py is the old function, and src/old_method.stet and .py call it.
 - src/solver.stet finds the price, src/cents.stet rounds, and src/settlement.stet pays each row.
-- src/comparison.stet and src/report.stet compare the two answers and lay them out.
+- src/holders.stet gathers each holder's rows, src/comparison.stet compares the two answers, and
+  src/report.stet lays them out.

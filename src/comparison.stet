@@ -1,25 +1,12 @@
-// Sets the old function's answer beside the exact one, holder by holder.
-import unicode
-import ./cap_table { CapTable, Holding }
-import ./old_method { Assigned, Estimate }
+// Sets the old function's answer beside the exact one, holder by holder. Sums are in cents.
+import ./cap_table { CapTable }
+import ./holders { Account, assigned_in, due_in, excess_in, group_by_holder }
+import ./old_method
 import ./price { Price }
-import ./securities { Amount, Payment, Security }
-import ./settlement { Settlement }
-
-// One row of the cap table, paid both ways.
-pub data Line { security: Security, due: Payment, assigned: Assigned }
-
-// All of one holder's rows.
-pub data Account { holder: Text, lines: List<Line> }
+import ./securities { Amount }
+import ./settlement
 
 pub data Comparison { offer: Amount, exact_price: Price, old_price: F64, accounts: List<Account> }
-
-// The sums below are in cents. An excess is what the old function assigned less what's due, so it's
-// negative for a holder who was given too little.
-
-spec fn due_in(lines: [Line]) -> Int { lines.sum(line => line.due.amount.units) }
-spec fn assigned_in(lines: [Line]) -> Int { lines.sum(line => line.assigned.cents) }
-spec fn excess_in(lines: [Line]) -> Int { assigned_in(lines) - due_in(lines) }
 
 // True if `named` is the first of the accounts that are furthest off in one direction, or none if
 // no account is off that way. `sign` is 1 for too much, and -1 for too little.
@@ -33,30 +20,6 @@ spec fn is_furthest_off(named: Account?, accounts: [Account], sign: Int) -> Bool
         and furthest == accounts.first_where(account => sign * excess_in(account.lines) == error)
     }
   }
-}
-
-pub fn Line.excess(self) -> i128 {
-  claim result == excess_in([self])
-
-  @assigned.cents - @due.amount.units
-}
-
-pub fn Account.due(self) -> i128 {
-  claim result == due_in(@lines)
-
-  @lines.sum(line => i128(line.due.amount.units))
-}
-
-pub fn Account.assigned(self) -> i128 {
-  claim result == assigned_in(@lines)
-
-  @lines.sum(line => line.assigned.cents)
-}
-
-pub fn Account.excess(self) -> i128 {
-  claim result == excess_in(@lines)
-
-  @assigned() - @due()
 }
 
 pub fn Comparison.due(self) -> i128 {
@@ -93,94 +56,6 @@ pub fn Comparison.most_underpaid(self) -> Account? {
   claim is_furthest_off(result, @accounts, -1)
 
   @accounts.filter(account => account.excess() < 0).min_by(account => account.excess())
-}
-
-// Of the first `count` rows, the positions of those whose holder has this `unicode.name_key`.
-spec fn rows_of(key: Str, holdings: [Holding], count: Int) -> [Int] {
-  require count <= holdings.size
-
-  range_list(0, count).filter(row => unicode.name_key(holdings[row].holder) == key)
-}
-
-spec fn first_row_of(key: Str, holdings: [Holding]) -> Int {
-  holdings.find_where(holding => unicode.name_key(holding.holder) == key) else holdings.size
-}
-
-// True if every holder has one account, which has all of their rows, once each, and no others.
-// `due` and `assigned` have a payment for each row.
-spec fn is_by_holder(
-  accounts: [Account],
-  holdings: [Holding],
-  due: [Payment],
-  assigned: [Assigned],
-) -> Bool {
-  keys = accounts.map(account => unicode.name_key(account.holder))
-  due.size == holdings.size
-    and assigned.size == holdings.size
-    and keys.all_distinct(key => key)
-    and every holding in holdings { keys.has(unicode.name_key(holding.holder)) }
-    and every i, account in accounts {
-      account.lines == rows_of(keys[i], holdings, holdings.size).map(row => Line {
-        security: holdings[row].security,
-        due: due[row],
-        assigned: assigned[row],
-      })
-    }
-}
-
-// True if each account is named as in its holder's first row, and they're in the order of those
-// rows.
-spec fn is_as_first_listed(accounts: [Account], holdings: [Holding]) -> Bool {
-  first_rows = accounts.map(account => first_row_of(unicode.name_key(account.holder), holdings))
-  every i, row in first_rows {
-    row < holdings.size
-      and accounts[i].holder == holdings[row].holder
-      and (i == 0 or first_rows[i - 1] < row)
-  }
-}
-
-fn group_by_holder(holdings: [Holding], due: [Payment], assigned: [Assigned]) -> List<Account> {
-  require due.size == holdings.size and assigned.size == holdings.size
-
-  claim is_by_holder(result, holdings, due, assigned)
-  claim is_as_first_listed(result, holdings)
-  claim result.sum(account => due_in(account.lines)) == due.sum(payment => payment.amount.units)
-  claim result.sum(account => assigned_in(account.lines)) == assigned.sum(payment => payment.cents)
-
-  var accounts = Map<Text, Account>()
-  for i, holding in holdings {
-    invariant accounts.values().sum(account => due_in(account.lines))
-      == due[..i].sum(payment => payment.amount.units)
-    invariant accounts.values().sum(account => assigned_in(account.lines))
-      == assigned[..i].sum(payment => payment.cents)
-    invariant every key, account in accounts { key == unicode.name_key(account.holder) }
-    invariant every row in 0..i { accounts.has(unicode.name_key(holdings[row].holder)) }
-    invariant every key, account in accounts {
-      account.lines == rows_of(key, holdings, i).map(row => Line {
-        security: holdings[row].security,
-        due: due[row],
-        assigned: assigned[row],
-      })
-    }
-
-    invariant every key, account in accounts {
-      first_row_of(key, holdings) < i
-        and account.holder == holdings[first_row_of(key, holdings)].holder
-    }
-
-    invariant every at in 1..accounts.size {
-      first_row_of(accounts.keys()[at - 1], holdings) < first_row_of(accounts.keys()[at], holdings)
-    }
-
-    edit account = accounts.get_or_insert(unicode.name_key(holding.holder), Account {
-      holder: holding.holder,
-      lines: [],
-    })
-
-    account.lines.push(Line { security: holding.security, due: due[i], assigned: assigned[i] })
-  }
-
-  accounts.values()
 }
 
 pub fn compare(table: CapTable, offer: Amount) -> Comparison {

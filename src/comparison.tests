@@ -1,4 +1,4 @@
-import ./old_method { ThreePasses }
+import ./old_method { Assigned, Estimate, ThreePasses }
 import ./securities { Money }
 
 fn table_of(rows: [Str]) -> CapTable {

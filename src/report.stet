@@ -1,7 +1,8 @@
 // Lays comparisons out as text.
 import decimal
 import unicode
-import ./comparison { Account, Comparison }
+import ./comparison { Comparison }
+import ./holders { Account }
 import ./securities { Security }
 
 fn money(cents: i128) -> Text { decimal.text(cents, 2).with_commas() }
