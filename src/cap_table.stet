@@ -9,6 +9,13 @@ pub data Holding { holder: Text, security: Security }
 pub type CapTable { pub readonly holdings: List<Holding> }
   claim @holdings.any(holding => holding.security is :shares(_))
 
+pub fn CapTable.securities(self) -> List<Security> {
+  claim result.size == @holdings.size
+  claim every i, holding in @holdings { result[i] == holding.security }
+
+  @holdings.map(holding => holding.security)
+}
+
 pub table Mistake  | message: Str {
   no_holder        | "the holder is blank"
   terms_of_shares  | "shares take no exercise_price or face_value"

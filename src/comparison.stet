@@ -1,12 +1,21 @@
 // Sets the old function's answer beside the exact one, holder by holder. Sums are in cents.
 import ./cap_table { CapTable }
-import ./holders { Account, assigned_in, due_in, excess_in, group_by_holder }
-import ./old_method
+import ./holders {
+  Account, assigned_in, due_in, excess_in, group_by_holder, is_as_first_listed, is_by_holder,
+}
+import ./old_method { ThreePasses }
 import ./price { Price }
 import ./securities { Amount }
 import ./settlement
 
-pub data Comparison { offer: Amount, exact_price: Price, old_price: F64, accounts: List<Account> }
+pub type Comparison {
+  pub readonly offer: Amount,
+  pub readonly exact_price: Price,
+  pub readonly old_price: F64,
+  pub readonly accounts: List<Account>,
+}
+  // The holders' totals add up to the offer.
+  claim @accounts.sum(account => due_in(account.lines)) == @offer.units
 
 // True if `named` is the first of the accounts that are furthest off in one direction, or none if
 // no account is off that way. `sign` is 1 for too much, and -1 for too little.
@@ -24,6 +33,7 @@ spec fn is_furthest_off(named: Account?, accounts: [Account], sign: Int) -> Bool
 
 pub fn Comparison.due(self) -> i128 {
   claim result == @accounts.sum(account => due_in(account.lines))
+  claim result == @offer.units
 
   @accounts.sum(account => account.due())
 }
@@ -46,6 +56,12 @@ pub fn Comparison.too_little(self) -> i128 {
   @accounts.sum(account => max(-account.excess(), 0))
 }
 
+// One holder's gain is another's loss, except for money that the old function made up or left over.
+pub proof fn errors_balance(comparison: Comparison) {
+  claim comparison.too_much() - comparison.too_little()
+    == comparison.assigned() - comparison.offer.units
+}
+
 pub fn Comparison.most_overpaid(self) -> Account? {
   claim is_furthest_off(result, @accounts, 1)
 
@@ -59,7 +75,28 @@ pub fn Comparison.most_underpaid(self) -> Account? {
 }
 
 pub fn compare(table: CapTable, offer: Amount) -> Comparison {
-  securities = table.holdings.map(holding => holding.security)
+  claim succeeds == (old_method.estimate returned _)
+  claim if succeeds {
+    result.offer == offer and is_as_first_listed(result.accounts, table.holdings)
+  }
+
+  // The old function is asked about the same deal.
+  claim before ThreePasses.allocate(asked_securities, asked_offer) {
+    asked_securities == table.securities() and asked_offer == offer
+  }
+
+  // What's due is what `settle` gives for this table and offer, whatever the old function returns.
+  claim if succeeds {
+    exact = settlement.settle(table.securities(), offer)
+    result.exact_price == exact.price and every old_method.estimate(_, _) returned estimate {
+      identical(result.old_price, estimate.price)
+        and is_by_holder(result.accounts, table.holdings, exact.payments, estimate.payments)
+        and result.accounts.sum(account => assigned_in(account.lines))
+          == estimate.payments.sum(payment => payment.cents)
+    }
+  }
+
+  securities = table.securities()
   exact = settlement.settle(securities, offer)
   estimate = old_method.estimate(securities, offer)
   accounts = group_by_holder(table.holdings, exact.payments, estimate.payments)

@@ -54,7 +54,7 @@ spec fn first_row_of(key: Str, holdings: [Holding]) -> Int {
 
 // True if every holder has one account, which has all of their rows, once each, and no others.
 // `due` and `assigned` have a payment for each row.
-spec fn is_by_holder(
+pub spec fn is_by_holder(
   accounts: [Account],
   holdings: [Holding],
   due: [Payment],
@@ -76,7 +76,7 @@ spec fn is_by_holder(
 
 // True if each account is named as in its holder's first row, and they're in the order of those
 // rows.
-spec fn is_as_first_listed(accounts: [Account], holdings: [Holding]) -> Bool {
+pub spec fn is_as_first_listed(accounts: [Account], holdings: [Holding]) -> Bool {
   first_rows = accounts.map(account => first_row_of(unicode.name_key(account.holder), holdings))
   every i, row in first_rows {
     row < holdings.size

@@ -27,6 +27,11 @@ pub Failure is Shown {
 // Returns a payment for each security, in the same order.
 pub fn estimate(securities: [Security], offer: Amount) -> Estimate {
   claim if succeeds { result.payments.size == securities.size }
+  claim succeeds
+    == any ThreePasses.allocate(_, _) returned given { given.payments.size == securities.size }
+  claim if succeeds {
+    every ThreePasses.allocate(_, _) returned given { identical(result, given) }
+  }
 
   answer = ThreePasses.allocate(securities, offer) catch e { fail Failure.raised(e.message) }
   if answer.payments.size != securities.size { fail Failure.wrong_count }
