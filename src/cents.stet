@@ -9,6 +9,19 @@ pub spec fn is_within_a_cent(cents: Int, numerator: Int, denominator: Int) -> Bo
   numerator - denominator < cents * denominator < numerator + denominator
 }
 
+// True if whoever was rounded up would have lost more by rounding down than whoever was rounded
+// down, or as much and came first. A gain is what was paid less what was due, where `cent` is one
+// cent.
+pub spec fn is_fairly_rounded(gains: [Int], cent: Int) -> Bool {
+  every up in 0..gains.size {
+    every down in 0..gains.size {
+      if gains[up] > 0 and gains[down] <= 0 {
+        cent - gains[up] > -gains[down] or (cent - gains[up] == -gains[down] and up < down)
+      }
+    }
+  }
+}
+
 // Each amount is a numerator over `denominator`, in cents. All are rounded down, and the cents that
 // are left go to those that lost the most, or to the earlier of two that lost the same.
 pub fn apportion(total: Int, numerators: [Integer], denominator: Integer) -> List<Int> {
@@ -20,6 +33,11 @@ pub fn apportion(total: Int, numerators: [Integer], denominator: Integer) -> Lis
   claim every i, cents in result {
     cents >= 0 and is_within_a_cent(cents, numerators[i].value(), denominator.value())
   }
+
+  claim is_fairly_rounded(
+    range_list(0, result.size).map(i => result[i] * denominator.value() - numerators[i].value()),
+    denominator.value(),
+  )
 
   var cents = List<Int>(), losses = List<Integer>()
   for at, numerator in numerators {
@@ -43,6 +61,10 @@ pub fn apportion(total: Int, numerators: [Integer], denominator: Integer) -> Lis
     invariant cents.size == losses.size and cents.sum() == rounded_down.sum() + rank
     invariant every later in rank..by_loss.size {
       cents[by_loss[later]] == rounded_down[by_loss[later]]
+    }
+
+    invariant every earlier in 0..rank {
+      cents[by_loss[earlier]] == rounded_down[by_loss[earlier]] + 1
     }
 
     invariant every i in 0..cents.size {

@@ -16,6 +16,8 @@ pub type Security =
 
 // What a holder is owed whatever the price is, which is nothing except for a bond.
 pub fn Security.face_value(self) -> Amount {
+  claim result == if self is :bond(_, owed) { owed } else { 0 }
+
   match self {
     :shares(_) | :options(_, _) => 0
     :bond(_, face_value) => face_value

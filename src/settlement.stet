@@ -2,7 +2,7 @@
 part proofs/settlement
 
 import big { Integer }
-import ./cents { apportion, is_within_a_cent, total_of }
+import ./cents { apportion, is_fairly_rounded, is_within_a_cent, total_of }
 import ./price { Price, micros_per_cent }
 import ./securities { Amount, Money, Outcome, Payment, Security }
 import ./solver { debt_of, exact_price, threshold_of, total_debt, worth }
@@ -48,6 +48,28 @@ pub spec fn is_paid_short(security: Security, payment: Payment, offer: Int, debt
   }
 }
 
+// True if the spare cents went to the right rows, when the offer covers the bonds.
+spec fn is_rounded_in_full(securities: [Security], payments: [Payment], price: Price) -> Bool {
+  cent = 10_000 * price.shares.value()
+  payments.size == securities.size
+    and is_fairly_rounded(
+      range_list(0, payments.size)
+        .map(i => payments[i].amount.units * cent - worth(securities[i], price)),
+      cent,
+    )
+}
+
+// The same, when it doesn't.
+spec fn is_rounded_short(securities: [Security], payments: [Payment], offer: Int) -> Bool {
+  debt = total_debt(securities)
+  payments.size == securities.size
+    and is_fairly_rounded(
+      range_list(0, payments.size)
+        .map(i => payments[i].amount.units * debt - securities[i].face_value().units * offer),
+      debt,
+    )
+}
+
 pub fn settle(securities: [Security], offer: Amount) -> Settlement {
   require not securities.is_empty()
 
@@ -66,6 +88,12 @@ pub fn settle(securities: [Security], offer: Amount) -> Settlement {
     result.price.micros.value() == 0 and every i, security in securities {
       is_paid_short(security, result.payments[i], offer.units, total_debt(securities))
     }
+  }
+
+  claim if offer.units >= total_debt(securities) {
+    is_rounded_in_full(securities, result.payments, result.price)
+  } else {
+    is_rounded_short(securities, result.payments, offer.units)
   }
 
   // Nobody who ranks below the bonds is paid while a bondholder is out of pocket.
@@ -96,6 +124,7 @@ fn pay_in_full(securities: [Security], offer: Amount, price: Price) -> List<Paym
     and result.sum(payment => payment.amount.units) == offer.units
   claim every i, security in securities { is_paid_in_full(security, result[i], price) }
   claim every i, security in securities { result[i].amount >= security.face_value() }
+  claim is_rounded_in_full(securities, result, price)
 
   dues = securities.map(security => due_at(security, price))
   cents = apportion(offer.units, dues, price.shares.mul_int(micros_per_cent))
@@ -121,6 +150,8 @@ fn pay_short(securities: [Security], offer: Amount, debt: Integer) -> List<Payme
   claim every i, security in securities {
     is_paid_short(security, result[i], offer.units, debt.value())
   }
+
+  claim is_rounded_short(securities, result, offer.units)
 
   dues =
     securities.map(security => Integer.from_int(security.face_value().units).mul_int(offer.units))
