@@ -33,5 +33,6 @@
   earlier row wins a tie.
 - Rows whose holders differ only in case belong to one holder, under the first spelling. A holder's
   rows are netted before they count as too much or too little.
-- Prices are shown to the nearest millionth, but every decision uses the unrounded one.
+- Prices are shown to the nearest millionth, with a half going up, but every decision uses the
+  unrounded one.
 - If holders tie as the most overpaid or underpaid, the summary names the one who's listed first.

@@ -1,5 +1,5 @@
 #!/usr/bin/env python3
-"""Checks what the built program prints against exact fractions, on random deals and a very large one."""
+"""Checks every figure that the built program prints against exact fractions, on random deals and a very large one."""
 import math
 import os
 import random
@@ -16,7 +16,7 @@ sys.path.insert(0, str(Path(__file__).resolve().parent.parent / "analysts"))
 
 import three_passes
 
-Row = namedtuple("Row", "kind shares exercise_price face_value", defaults=["", ""])
+Row = namedtuple("Row", "holder kind shares exercise_price face_value", defaults=["", ""])
 
 
 def number(text):
@@ -58,56 +58,133 @@ def in_cents(amounts, offer):
     return cents
 
 
-def old_payments(rows, offer):
+def old_answer(rows, offer):
+    """Returns the old price, and each row's old outcome and payment in cents."""
     holdings = [
         {**row._asdict(), "exercise_price": float(row.exercise_price or 0), "face_value": float(row.face_value or 0)}
         for row in rows
     ]
-    return three_passes.allocate(float(offer), holdings)[1]
+    price, payments = three_passes.allocate(float(offer), holdings)
+    return price, [(outcome, int(Fraction(repr(paid)) * 100)) for outcome, paid in payments]
+
+
+def fixed(units, places):
+    whole, fraction = divmod(int(units), 10**places)
+    return f"{whole:,}.{fraction:0{places}}"
+
+
+def money(cents):
+    return fixed(cents, 2)
+
+
+def per_share(price):
+    return fixed(math.floor(Fraction(price) * 10**6 + Fraction(1, 2)), 6)
 
 
 def verdict(excess):
-    side = "much" if excess > 0 else "little"
-    return f"{Decimal(int(abs(excess) * 100)).scaleb(-2):,} too {side}" if excess else "none"
+    return f"{money(abs(excess))} too {'much' if excess > 0 else 'little'}" if excess else "none"
 
 
-def check_offer(rows, offer, printed):
-    heading, _, *lines, total = printed.split("\n")
+def describe(row):
+    count = f"{row.shares:,} {'option' if row.kind == 'options' else 'share'}{'' if row.shares == 1 else 's'}"
+    if row.kind == "options":
+        return f"{count} at {Decimal(row.exercise_price).normalize():,f}"
+    return f"bond of {money(number(row.face_value) * 100)} or {count}" if row.kind == "bond" else count
+
+
+def furthest_off(errors):
+    """Takes each holder's name and error in one direction. `max` returns the first of a tie."""
+    name, error = max(errors, key=lambda pair: pair[1])
+    return f"{name} ({money(error)})" if error > 0 else "nobody"
+
+
+def expected(rows, offer):
+    """Returns the exact price, and the cells of an offer's table and of its row in the summary."""
     price, dues = exact(rows, offer)
-    shown = re.search(r"exact price (\S+?)(?: \((\S+) / (\S+)\))?, old", heading)
-    assert abs(number(shown[1]) - price) <= Fraction(1, 2_000_000), heading
-    assert price == (number(shown[2]) / number(shown[3]) if shown[2] else 0), heading
+    due = in_cents([amount for _, amount in dues], offer)
+    old_price, old = old_answer(rows, offer)
 
-    cents = in_cents([amount for _, amount in dues], offer)
-    for line, (outcome, _), paid, old in zip(lines, dues, cents, old_payments(rows, offer), strict=True):
-        cells = re.split(r"  +", line)
-        assert (cells[2], number(cells[3]) * 100) == (outcome, paid), line
-        assert (cells[4], number(cells[5])) == (old[0], Fraction(repr(old[1]))), line
-        assert cells[6] == verdict(number(cells[5]) - number(cells[3])), line
-    assert number(total.split()[1]) == offer, total
+    by_holder = {}
+    for i, row in enumerate(rows):
+        by_holder.setdefault(row.holder.lower(), []).append(i)
+
+    table, excesses = [], []
+    for own in by_holder.values():
+        name = rows[own[0]].holder
+        for i in own:
+            old_outcome, assigned = old[i]
+            payments = [dues[i][0], money(due[i]), old_outcome, money(assigned)]
+            table.append([name, describe(rows[i]), *payments, verdict(assigned - due[i])])
+        all_due, all_assigned = sum(due[i] for i in own), sum(old[i][1] for i in own)
+        if len(own) > 1:
+            table.append([name, "in all", money(all_due), money(all_assigned), verdict(all_assigned - all_due)])
+        excesses.append((name, all_assigned - all_due))
+
+    old_total = sum(assigned for _, assigned in old)
+    table.append(["Total", money(offer * 100), money(old_total), verdict(old_total - offer * 100)])
+
+    return price, table, [
+        money(offer * 100),
+        per_share(price),
+        per_share(old_price),
+        money(sum(excess for _, excess in excesses if excess > 0)),
+        money(sum(-excess for _, excess in excesses if excess < 0)),
+        furthest_off(excesses),
+        furthest_off([(name, -excess) for name, excess in excesses]),
+    ]
+
+
+def expect_cells(line, cells):
+    assert re.split(r"  +", line.strip()) == cells, f"printed {line!r}, and expected {cells}"
+
+
+def check_offer(rows, offer, section, summary_line):
+    price, table, summary = expected(rows, offer)
+    heading, _, *lines = section.split("\n")
+    shown = re.fullmatch(r"Offer (\S+): exact price (\S+)(?: \((\S+) / (\S+)\))?, old price (\S+)", heading)
+    assert [shown[1], shown[2], shown[5]] == summary[:3], f"printed {heading!r}, and expected {summary[:3]}"
+    assert price == (number(shown[3]) / number(shown[4]) if shown[3] else 0), heading
+
+    for line, cells in zip(lines, table, strict=True):
+        expect_cells(line, cells)
+    expect_cells(summary_line, summary)
 
 
 def check(rows, offers):
-    lines = [",".join(map(str, [f"Holder {i}", *row])) for i, row in enumerate(rows)]
-    Path("deal.csv").write_text("\n".join(["holder,kind,shares,exercise_price,face_value", *lines]))
+    Path("deal.csv").write_text("\n".join(",".join(map(str, row)) for row in [Row._fields, *rows]))
     printed = subprocess.check_output([os.environ["PROGRAM"], "deal.csv", *offers], text=True)
-    *sections, _summary = printed.split("\n\n")
-    for offer, section in zip(offers, sections, strict=True):
-        check_offer(rows, number(offer), section)
+    *sections, summary = printed.split("\n\n")
+    for offer, section, summary_line in zip(offers, sections, summary.splitlines()[1:], strict=True):
+        check_offer(rows, number(offer), section, summary_line)
 
 
 def decimal_below(limit, places):
     return f"{Decimal(random.randrange(limit)).scaleb(-places):f}"
 
 
+def random_holder(count):
+    return f"{random.choice(['Holder', 'HOLDER', 'holder'])} {random.randrange(count)}"
+
+
 def random_deal(size, limit):
-    rows = [Row("shares", random.randrange(1, limit))]
+    """With as many names to choose from as rows, some holders get one row and some get several."""
+    rows = [Row(random_holder(size), "shares", random.randrange(1, limit))]
     for kind in random.choices(["shares", "options", "bond"], [1, 4, 2], k=size - 1):
         exercise_price = decimal_below(limit, random.choice([2, 6])) if kind == "options" else ""
         face_value = decimal_below(limit, 2) if kind == "bond" else ""
-        rows.append(Row(kind, random.randrange(1, limit), exercise_price, face_value))
+        rows.append(Row(random_holder(size), kind, random.randrange(1, limit), exercise_price, face_value))
     random.shuffle(rows)
     return rows
+
+
+def offers_at_thresholds(rows):
+    """Returns the offers within a cent or two of where a row's outcome changes."""
+    prices = [number(row.exercise_price) + number(row.face_value) / row.shares for row in rows]
+    offers = set()
+    for price in prices:
+        total = sum(shares * price + cash for _, shares, cash in (terms(row, price) for row in rows))
+        offers.update(math.floor(total * 100) + step for step in [-1, 0, 1, 2])
+    return [money(cents).replace(",", "") for cents in sorted(offers) if 0 <= cents < 2**63]
 
 
 random.seed(1)
@@ -115,15 +192,25 @@ random.seed(1)
 # Small numbers make thresholds tie, and large ones go past what a float can hold.
 for limit in [4, 1000, 10**7, 9 * 10**14] * 6:
     offers = [decimal_below(2**bits, 2) for bits in range(1, 64, 2)]
-    check(random_deal(random.randrange(1, 15), limit), offers)
+    deal = random_deal(random.randrange(1, 15), limit)
+    check(deal, offers + offers_at_thresholds(deal))
 
 most = 2**63 - 1
 extremes = [
-    Row("shares", 1),
-    Row("options", most, "9223372036854.775807"),
-    Row("bond", most, "", "92233720368547758.07"),
+    Row("Ann", "shares", 1),
+    Row("Bo", "options", most, "9223372036854.775807"),
+    Row("Fund", "bond", most, "", "92233720368547758.07"),
 ]
 check(extremes, ["92233720368547758.07", "92233720368547758.06"])
 check(extremes[:2], ["92233720368547758.07"])
+
+# The old function's total is too large for 64 bits here, and so is the total of one holder.
+check([*extremes, extremes[2]], ["0", "1", "92233720368547758.07"])
+
+# Pairs of holders have the same error, and the summary has to name the first of each.
+twins = [Row(name, "shares", 500) for name in ["Zed", "Ann"]]
+twins += [Row(name, "options", 1500, "10") for name in ["Yan", "Bo"]]
+check(twins, ["20000"])
+check(twins[::-1], ["20000"])
 
 check(random_deal(100_000, 10_000), ["5000000000"])
