@@ -64,11 +64,28 @@ fn Row.holding(self) -> Holding {
   Holding { holder, security: @security() }
 }
 
+const filler = ascii_set(", \t\r")
+
+// The CSV reader skips an empty line, but takes a line of spaces or commas for the headings or for
+// a short row. This empties those lines, and keeps the line numbers. `text` has to be strict CSV.
+fn empty_blank_rows(text: Str) -> Text {
+  var kept = "", is_in_quotes = false
+  for line in text.split('\n') {
+    if is_in_quotes or line.skip(0, filler) < line.size { kept.add(line) }
+    kept.push('\n')
+    if line.count("\"") % 2 == 1 { is_in_quotes = not is_in_quotes }
+  }
+
+  kept
+}
+
 pub fn CapTable.read(text: Str) -> CapTable {
-  var reader = csv.named_reader(text, ','), holdings = List<Holding>()
+  strict = csv.repair(text.trim_prefix("\u{feff}"), ',', csv.Leniency { trim_around_quotes: true })
+  tidy = empty_blank_rows(strict)
+  var reader = csv.named_reader(tidy, ','), holdings = List<Holding>()
   reader.rename_columns(name => name.trim().lower_ascii())
   while reader.next() {
-    // A spreadsheet saves a blank row as a line of commas.
+    // Some programs put quotes around every cell, even in a blank row.
     if reader.row.all(cell => cell.is_blank()) { continue }
 
     row = reader.decode<Row>(csv.RecordOptions { trim_cells: true })

@@ -1,10 +1,12 @@
 const header = "holder,kind,shares,exercise_price,face_value\n"
 
-// Returns the message for a table whose third line is `row`.
-fn refusal(row: Str) -> Text {
-  _ = CapTable.read("{header}Ann,shares,1,,\n{row}\n") catch e { return "{e}" }
+fn refusal_of(text: Str) -> Text {
+  _ = CapTable.read(text) catch e { return "{e}" }
   "accepted"
 }
+
+// Returns the message for a table whose third line is `row`.
+fn refusal(row: Str) -> Text { refusal_of("{header}Ann,shares,1,,\n{row}\n") }
 
 test "each kind of holding is read" {
   rows = "Ann,shares,1000,,\nBo,options,500,0.000001,\n\"Fund, LP\",bond,250,,5000.50\n"
@@ -49,4 +51,46 @@ test "an unknown kind or a short row is refused" {
 
 test "a table needs ordinary shares" {
   expect CapTable.read(each("", header, "{header}Bo,options,1,2,\n")) fails NoShares {}
+}
+
+test "spaces around a quoted cell are ignored" {
+  expect CapTable.read("{header} \"Fund, LP\" ,shares,\t\"7\",,\n").holdings
+    == [Holding { holder: "Fund, LP", security: :shares(7) }]
+}
+
+test "a blank row of any width is ignored, above the headings too" {
+  blank = each(" ", "\t", ",", ",,,,", " , ,,,,,") + each("\n", "\r\n")
+  text = "{each("", "\u{feff}")}{blank}{header}{blank}Ann,shares,7,,\n{blank}"
+  expect CapTable.read(text).holdings == [Holding { holder: "Ann", security: :shares(7) }]
+}
+
+test "blank rows still count toward a line number" {
+  expect refusal(" \n,\n\"\",,,,\n ,shares,1,,") == "the holder is blank, on line 6"
+}
+
+test "a line inside a quoted cell isn't a blank row" {
+  expect CapTable.read("{header}\"A \"\"\n, ,\nB\",shares,7,,\n ,\n").holdings
+    == [Holding { holder: "A \"\n, ,\nB", security: :shares(7) }]
+}
+
+test "a heading that's there twice is refused" {
+  expect refusal_of("{header.trim()},{each("shares", " Shares", "note,note")}\n")
+    == "two columns have the same name, on line 1"
+}
+
+test "a stray quote is refused" {
+  expect CapTable.read("{header}Bo \"B,shares,1,,") fails csv.ParseError {
+    line: 2,
+    kind: :bare_quote,
+  }
+
+  expect CapTable.read("{header} \"Bo,shares,1,,\n,\n") fails csv.ParseError {
+    line: 2,
+    kind: :unclosed_quote,
+  }
+
+  expect CapTable.read("{header}\"Bo\" B,shares,1,,") fails csv.ParseError {
+    line: 2,
+    kind: :text_after_quote,
+  }
 }
