@@ -94,3 +94,42 @@ test "a stray quote is refused" {
     kind: :text_after_quote,
   }
 }
+
+table Piece | text: Str {
+  letter    | "x"
+  space     | " "
+  comma     | ","
+  quote     | "\""
+  line_feed | "\n"
+  cr_lf     | "\r\n"
+}
+
+// Names are made of the characters that could make a row run into the next one, or vanish.
+test "any holdings that are written out are read back" (
+  first: ShareCount,
+  others: List<(List<Piece>, Security)>,
+) {
+  holdings = [Holding { holder: "Ann", security: :shares(first) }]
+    + others.map(((pieces, security)) => Holding {
+      holder: "<{pieces.map(piece => piece.text).join("")}>",
+      security,
+    })
+
+  var writer = csv.Writer.for_programs(',')
+  for holding in holdings {
+    terms: List<Text> = match holding.security {
+      :shares(count) => ["shares", "{count}", "", ""]
+      :options(count, exercise_price) => ["options", "{count}", "{exercise_price}", ""]
+      :bond(count, face_value) => ["bond", "{count}", "", "{face_value}"]
+    }
+
+    writer.write_row([holding.holder] + terms)
+  }
+
+  expect CapTable.read(header + writer.take_text()).holdings == holdings
+}
+
+test "an exercise price with too many places is refused" {
+  expect refusal("Bo,options,1,0.0000001,")
+    == "exercise_price: must be a number with at most 6 decimal places, on line 3"
+}
