@@ -34,3 +34,11 @@ test "an answer that leaves a row out is refused" {
   ThreePasses.allocate.answer_next(Estimate { price: 1.0, payments: [] })
   expect estimate([:shares(1)], 1) fails :wrong_count
 }
+
+test "an answer with a row too many is refused" {
+  payment = Assigned { outcome: :sold, cents: 100 }
+  ThreePasses.allocate.answer_next(Estimate { price: 1.0, payments: [payment, payment] })
+  expect estimate([:shares(1)], 1) fails :wrong_count
+}
+
+expect "{Failure.raised("division by zero")}" == "the old function failed: division by zero"
