@@ -4,6 +4,10 @@
 - **What did the analysts' function do, line by line?** It wasn't supplied, so
   analysts/three_passes.py was written from the spec's description, with the treasury stock method
   for options. If the real one differs, the old figures in every comparison will too.
+- **Is rule 4's cent for each row, or for each holder?** Today it's each row, so it can add up for a
+  holder with several. If two holders each have four rows of one share, and the offer is 0.04, the
+  one who's listed first gets all of it. Rounding each holder's total first would keep both within a
+  cent, but would change which rows get the spare cents.
 - **Does the offer have to cover the bonds that are repaid?** Taken as yes, since payments to *all*
   holders add up to it. Other debt, cash, fees and taxes are outside it.
 - **Do option holders pay their exercise price in?** Taken as no: they're paid the price less the

@@ -84,3 +84,9 @@ test "case and the way an accent is typed don't make another holder, but an acce
   errors = [("Zo\u{eb}", 1), ("Zoe", 2), ("ZO\u{cb}", 4), ("zoe\u{308}", 8), ("Zo e", 16)]
   expect excesses(with_errors(errors)) == "Zo\u{eb} 13, Zoe 2, Zo e 16"
 }
+
+// NOTES.md has an open question about this. Exactly, each of the two is due 2 cents.
+test "rounding is by row, so a holder with several can be more than a cent off" {
+  rows = List.filled(4, "Ann,shares,1,,"[..]) + List.filled(4, "Bo,shares,1,,"[..])
+  expect compare(table_of(rows), 0.04).accounts.map(account => account.due()) == [4, 0]
+}
