@@ -72,11 +72,15 @@ pub fn exact_price(securities: [Security], offer: Amount) -> Price {
   proof can_be_sorted(thresholds)
   thresholds.sort_with((a, b) => b.is_above(a))
   price = climb(thresholds, surplus)
+
+  // Sorting the thresholds doesn't change what they gain in all.
   proof permutation_sum(thresholds, unsorted, threshold => gain(threshold, price))
   proof worth_is_debt_and_gains(securities, unsorted, price)
 
-  // The gains use up the surplus, and the face values use up the rest.
+  // The surplus is what's left after the face values.
   prove surplus.value() == (offer.units - total_debt(securities)) * 10_000
+
+  // The gains use up just that much.
   prove unsorted.sum(threshold => gain(threshold, price)) == surplus.value() * price.shares.value()
   price
 }
