@@ -55,22 +55,49 @@ It's a CSV file with these columns and `holder`. A holder may have several rows.
 NOTES.md has the choices that were made where the spec is silent.
 
 ## What's proved
-These hold of the exact answer for every cap table that's accepted, and every offer.
+The proofs start from a cap table that has been read and accepted, and stop at the figures that are
+handed over to be printed. They hold for every such table and every offer.
+
+Of the exact answer:
 - The payments add up to the offer, to the cent. None is negative, and no number overflows on the way.
 - An option is exercised just when the exact price is above its exercise price. Otherwise it gets nothing.
 - If the offer covers the bonds:
   - What everyone is due at the exact price comes to the offer with no rounding, and no other price does that.
   - A bond is converted if its shares are worth more than its face value, and is paid for those shares
     alone. Otherwise it's paid exactly its face value.
-  - Each row's payment is less than a cent from what it's due.
+  - Each row's payment is less than a cent from what it's due. A holder with several rows can be
+    further off in all (see NOTES.md).
 - If it doesn't, the price is 0, and the bonds share the offer by face value, each to within a cent.
+- The spare cents go to the rows that would lose the most by rounding down, and the earlier row wins a tie.
 - No share or option is paid while any bond gets less than its face value.
 
+Of the comparison, whatever the old function returns:
+- The old function is asked about the same securities and offer, and its answer changes neither the
+  exact price nor any payment that's due. If it gives one payment a row, that answer is used unchanged.
+- Each row's payment, and the old function's for that row, go to that row's holder, once, and to
+  nobody else. Holders come in the order of their first rows, and are named as they are there.
+- The holders' totals add up to the offer, and their old totals add up to all that the old function assigned.
+- A row's or a holder's error is what was assigned less what's due. "Too much" adds up the holders'
+  errors above zero, and "too little" those below. The first less the second is the old total less the offer.
+- The most overpaid holder has the largest error above zero, and the most underpaid the largest
+  below. The first listed wins a tie, and nobody is named only if nobody is off in that direction.
+
+## What's checked as it runs
+- The old function has to give one payment a row, or the command exits with 1.
+- The comparison's sums have 128 bits, and aren't proved to fit. If the old function returned amounts
+  too large for that, the command would panic, and not print a wrong sum.
+
 ## What's only tested
-Reading the CSV, which rows get the spare cents, adding up each holder's rows, the comparison and
-the printing. test/reference.py checks the built program's payments against a separate solution in
-exact fractions. Nothing is proved about the Python. It runs in a sandbox, and each call is checked
-for one payment a row.
+- Reading the CSV and the command line.
+- Which names are the same holder. The proofs take that from the library's `unicode.name_key`.
+- The printing: which figure goes in which column, rounding the prices, and the words "too much"
+  and "too little". That includes the error on an "in all" or "Total" line, which is worked out there.
+- All of the Python, and converting to and from its floats. It runs in a sandbox.
+
+test/reference.py checks every figure that the built program prints against a separate solution in
+exact fractions, on random deals, offers beside each threshold, and 100,000 rows. It gets the old
+figures by calling the analysts' function, which test/analysts.py pins to cases worked by hand.
+test/readme.py runs the examples on this page.
 
 ## Where things are
 - analysts/three_passes.py is the old function, and src/old_method.stet and .py call it.
