@@ -41,7 +41,7 @@ itself, so it can be a cent off on a row even when its price is right.
     300,000,000.00    20.703125  20.695876      85,974.67   85,974.68  Later staff (74,579.04)      Founders (42,479.90)
 
 It exits with 2 for a bad command line or cap table, and with 1 if the old function fails. One offer
-on 100,000 rows takes under a second.
+on 100,000 rows takes about a second.
 
 ## The cap table
 It's a CSV file with these columns and `holder`. A holder may have several rows.
