@@ -64,6 +64,21 @@ test "a blank row of any width is ignored, above the headings too" {
   expect CapTable.read(text).holdings == [Holding { holder: "Ann", security: :shares(7) }]
 }
 
+test "a blank row is ignored even if its cells are in quotes" {
+  blank = each("\"\",\"\",\"\",\"\",\"\"\n", "\"\"\n")
+  expect refusal_of("{blank}{header}Ann,shares,7,,\n") == "accepted"
+  expect refusal_of("{header}{blank}Ann,shares,7,,\n") == "accepted"
+}
+
+test "columns with no heading are ignored, even with spaces after the commas" {
+  text = "holder, kind, shares, exercise_price, face_value, , \nAnn, shares, 7, , , , \n"
+  expect refusal_of(text) == "accepted"
+}
+
+test "a no-break space beside a number is ignored" {
+  expect refusal("Bo,shares,7\u{a0},,") == "accepted"
+}
+
 test "blank rows still count toward a line number" {
   expect refusal(" \n,\n\"\",,,,\n ,shares,1,,") == "the holder is blank, on line 6"
 }
