@@ -148,3 +148,44 @@ test "an exercise price with too many places is refused" {
   expect refusal("Bo,options,1,0.0000001,")
     == "exercise_price: must be a number with at most 6 decimal places, on line 3"
 }
+
+table Space | text: Str {
+  nothing   | ""
+  space     | " "
+  tab       | "\t"
+  no_break  | "\u{a0}"
+}
+
+// The ways to write a cell that don't change what it says.
+data Style { before: Space, after: Space, is_quoted: Bool, is_set_off: Bool }
+
+// How a row is written, and the blank rows above it, of any width.
+data Layout { blank_rows: List<List<Style>>, styles: [Style; 7], is_cr_lf: Bool }
+
+fn Style.write(self, cell: Str) -> Text {
+  quote = if @is_quoted { "\"" } else { "" }
+  gap = if @is_set_off { " " } else { "" }
+  "{gap}{quote}{@before.text}{cell}{@after.text}{quote}{gap}"
+}
+
+fn Layout.write(self, cells: [Str; 7]) -> Text {
+  ending = if @is_cr_lf { "\r\n" } else { "\n" }
+  var rows = @blank_rows.map(styles => styles.map(style => style.write("")))
+  rows.push(List.filled_by(7, i => @styles[i].write(cells[i])))
+  rows.map(row => row.join(",") + ending).join("")
+}
+
+test "no layout changes what's read, or hides the line of a mistake" (layouts: [Layout; 4]) {
+  text = layouts[0].write(["holder", "", "kind", "shares", "exercise_price", "face_value", ""])
+    + layouts[1].write(["Ann Lee", "", "shares", "7", "", "", "note"])
+    + layouts[2].write(["Bo", "note", "options", "8", "0.5", "", ""])
+  expect CapTable.read(text + layouts[3].write(["Cy", "", "bond", "9", "", "10", ""])).holdings == [
+    Holding { holder: "Ann Lee", security: :shares(7) },
+    Holding { holder: "Bo", security: :options(8, 0.5) },
+    Holding { holder: "Cy", security: :bond(9, 10) },
+  ]
+
+  // A row that has anything in it is never taken for a blank one.
+  bad = text + layouts[3].write(["", "", "bond", "9", "", "10", ""])
+  expect refusal_of(bad) == "the holder is blank, on line {bad.count("\n")}"
+}
