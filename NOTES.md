@@ -33,6 +33,7 @@
 - Every option counts as vested. Leave out any that the deal cancels.
 - A number with too many decimal places is refused, and never rounded.
 - Headings may be in any order or case. Other columns, blank rows and spaces around a cell are ignored.
+- Lines may end in LF, CR LF or CR. A stray CR inside a line counts as a space.
 - A heading that's there twice is refused, even if it's one of the other columns.
 - Payments are rounded down to the cent, and the spare cents go to the rows that lost the most. The
   earlier row wins a tie.

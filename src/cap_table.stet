@@ -59,36 +59,34 @@ fn Row.security(self) -> Security {
 }
 
 fn Row.holding(self) -> Holding {
-  holder = unicode.trim(@holder)
-  if holder.is_empty() { fail Mistake.no_holder }
-  Holding { holder, security: @security() }
+  if @holder.is_empty() { fail Mistake.no_holder }
+  Holding { holder: @holder, security: @security() }
 }
 
-const filler = ascii_set(", \t\r")
+// Rewrites CSV with no spaces around its cells, and an empty line for each blank row, which the
+// reader would otherwise take for the headings or for a short row. Every row stays on its line.
+fn tidied(text: Str) -> Text {
+  leniency = csv.Leniency { trim_around_quotes: true, allow_lone_cr: true }
+  strict = csv.repair(text.trim_prefix("\u{feff}"), ',', leniency)
+  var reader = csv.reader(strict, ','), tidy = "", line = 1
+  while reader.next() {
+    if reader.row.all(cell => cell.is_blank()) { continue }
 
-// The CSV reader skips an empty line, but takes a line of spaces or commas for the headings or for
-// a short row. This empties those lines, and keeps the line numbers. `text` has to be strict CSV.
-fn empty_blank_rows(text: Str) -> Text {
-  var kept = "", is_in_quotes = false
-  for line in text.split('\n') {
-    if is_in_quotes or line.skip(0, filler) < line.size { kept.add(line) }
-    kept.push('\n')
-    if line.count("\"") % 2 == 1 { is_in_quotes = not is_in_quotes }
+    start = tidy.size
+    tidy.add("\n".repeat(reader.line - line))
+    csv.add_exact_row(edit tidy, reader.row.map(cell => copy unicode.trim(cell)), ',')
+    line += tidy[start..].count("\n")
   }
 
-  kept
+  tidy
 }
 
 pub fn CapTable.read(text: Str) -> CapTable {
-  strict = csv.repair(text.trim_prefix("\u{feff}"), ',', csv.Leniency { trim_around_quotes: true })
-  tidy = empty_blank_rows(strict)
+  tidy = tidied(text)
   var reader = csv.named_reader(tidy, ','), holdings = List<Holding>()
-  reader.rename_columns(name => name.trim().lower_ascii())
+  reader.rename_columns(name => name.lower_ascii())
   while reader.next() {
-    // Some programs put quotes around every cell, even in a blank row.
-    if reader.row.all(cell => cell.is_blank()) { continue }
-
-    row = reader.decode<Row>(csv.RecordOptions { trim_cells: true })
+    row = reader.decode<Row>()
     holding = row.holding() catch mistake { fail BadRow { line: reader.line, mistake } }
     holdings.push(holding)
   }

@@ -88,6 +88,22 @@ test "a line inside a quoted cell isn't a blank row" {
     == [Holding { holder: "A \"\n, ,\nB", security: :shares(7) }]
 }
 
+test "line breaks inside a quoted cell count toward a line number, even at its ends" {
+  expect refusal("\"\nB\no\n\",shares,1,,\n,shares,1,,") == "the holder is blank, on line 7"
+}
+
+test "a lone CR is ignored in a blank row, and never joins two rows or two digits" {
+  expect refusal(each("\r", " ,\r,")) == "accepted"
+  expect refusal("Bo,shares,1,,\rCy,shares,1,,")
+    == "a row has a different number of cells than the header, on line 3"
+  expect refusal("Bo,shares,1\r2,,") == "shares: must be a whole number, on line 3"
+}
+
+test "lines may all end in CR, or in CR CR LF" {
+  text = "{header}Ann,shares,7,,\n".replace("\n", each("\r", "\r\r\n"))
+  expect CapTable.read(text).holdings == [Holding { holder: "Ann", security: :shares(7) }]
+}
+
 test "a heading that's there twice is refused" {
   expect refusal_of("{header.trim()},{each("shares", " Shares", "note,note")}\n")
     == "two columns have the same name, on line 1"
