@@ -1,7 +1,8 @@
 // Sets the old function's answer beside the exact one, holder by holder. Sums are in cents.
 import ./cap_table { CapTable }
 import ./holders {
-  Account, assigned_in, due_in, excess_in, group_by_holder, is_as_first_listed, is_by_holder,
+  Account, accounts_of, assigned_in, due_in, excess_in, is_as_first_listed, is_by_holder,
+  rows_by_holder,
 }
 import ./old_method { ThreePasses }
 import ./price { Price }
@@ -97,8 +98,9 @@ pub fn compare(table: CapTable, offer: Amount) -> Comparison {
   }
 
   securities = table.securities()
+  holders = rows_by_holder(table.holdings)
   exact = settlement.settle(securities, offer)
   estimate = old_method.estimate(securities, offer)
-  accounts = group_by_holder(table.holdings, exact.payments, estimate.payments)
+  accounts = accounts_of(holders, table.holdings, exact.payments, estimate.payments)
   Comparison { offer, exact_price: exact.price, old_price: estimate.price, accounts }
 }

@@ -1,7 +1,10 @@
 // Gathers each holder's rows, with what's due on them and what the old function assigned.
+part proofs/holders
+
 import unicode
 import ./cap_table { Holding }
 import ./old_method { Assigned }
+import ./partition { is_partition, subtotals_add_up }
 import ./securities { Payment, Security }
 
 // One row of the cap table, paid both ways.
@@ -85,7 +88,47 @@ pub spec fn is_as_first_listed(accounts: [Account], holdings: [Holding]) -> Bool
   }
 }
 
-pub fn group_by_holder(holdings: [Holding], due: [Payment], assigned: [Assigned]) -> List<Account> {
+// True if `holders` has the positions of each holder's rows, in the order of their first rows.
+spec fn are_rows_by_holder(holders: [List<Int>], holdings: [Holding]) -> Bool {
+  is_partition(holders, holdings.size)
+    and every rows in holders { rows.size > 0 }
+    and every i, rows in holders {
+      key = unicode.name_key(holdings[rows[0]].holder)
+      rows == rows_of(key, holdings, holdings.size)
+        and rows[0] == first_row_of(key, holdings)
+        and (i == 0 or holders[i - 1][0] < rows[0])
+    }
+}
+
+pub fn rows_by_holder(holdings: [Holding]) -> List<List<Int>> {
+  claim are_rows_by_holder(result, holdings)
+
+  var by_key = Map<Text, List<Int>>()
+  for i, holding in holdings {
+    invariant every row in 0..i { by_key.has(unicode.name_key(holdings[row].holder)) }
+    invariant every key, rows in by_key { rows == rows_of(key, holdings, i) }
+    invariant every key, rows in by_key {
+      rows.size > 0 and rows[0] == first_row_of(key, holdings) < i
+    }
+
+    invariant every at in 1..by_key.size {
+      first_row_of(by_key.keys()[at - 1], holdings) < first_row_of(by_key.keys()[at], holdings)
+    }
+
+    by_key.get_or_insert(unicode.name_key(holding.holder), []).push(i)
+  }
+
+  proof keys_partition_rows(by_key.keys(), by_key.values(), holdings)
+  by_key.values()
+}
+
+pub fn accounts_of(
+  holders: [List<Int>],
+  holdings: [Holding],
+  due: [Payment],
+  assigned: [Assigned],
+) -> List<Account> {
+  proved require are_rows_by_holder(holders, holdings)
   require due.size == holdings.size and assigned.size == holdings.size
 
   claim is_by_holder(result, holdings, due, assigned)
@@ -93,38 +136,28 @@ pub fn group_by_holder(holdings: [Holding], due: [Payment], assigned: [Assigned]
   claim result.sum(account => due_in(account.lines)) == due.sum(payment => payment.amount.units)
   claim result.sum(account => assigned_in(account.lines)) == assigned.sum(payment => payment.cents)
 
-  var accounts = Map<Text, Account>()
-  for i, holding in holdings {
-    invariant accounts.values().sum(account => due_in(account.lines))
-      == due[..i].sum(payment => payment.amount.units)
-    invariant accounts.values().sum(account => assigned_in(account.lines))
-      == assigned[..i].sum(payment => payment.cents)
-    invariant every key, account in accounts { key == unicode.name_key(account.holder) }
-    invariant every row in 0..i { accounts.has(unicode.name_key(holdings[row].holder)) }
-    invariant every key, account in accounts {
-      account.lines == rows_of(key, holdings, i).map(row => Line {
-        security: holdings[row].security,
-        due: due[row],
-        assigned: assigned[row],
-      })
-    }
+  accounts = holders.map(rows => Account {
+    holder: holdings[rows[0]].holder,
+    lines: rows.map(row => Line {
+      security: holdings[row].security,
+      due: due[row],
+      assigned: assigned[row],
+    }),
+  })
 
-    invariant every key, account in accounts {
-      first_row_of(key, holdings) < i
-        and account.holder == holdings[first_row_of(key, holdings)].holder
-    }
-
-    invariant every at in 1..accounts.size {
-      first_row_of(accounts.keys()[at - 1], holdings) < first_row_of(accounts.keys()[at], holdings)
-    }
-
-    edit account = accounts.get_or_insert(unicode.name_key(holding.holder), Account {
-      holder: holding.holder,
-      lines: [],
-    })
-
-    account.lines.push(Line { security: holding.security, due: due[i], assigned: assigned[i] })
+  proof keys_are_distinct(
+    accounts.map(account => unicode.name_key(account.holder)),
+    holders,
+    holdings,
+  )
+  spec due_cents = due.map(payment => payment.amount.units)
+  spec assigned_cents = assigned.map(payment => payment.cents)
+  prove every i, rows in holders {
+    due_in(accounts[i].lines) == rows.sum(row => due_cents[row])
+      and assigned_in(accounts[i].lines) == rows.sum(row => assigned_cents[row])
   }
 
-  accounts.values()
+  proof subtotals_add_up(holders, due_cents)
+  proof subtotals_add_up(holders, assigned_cents)
+  accounts
 }
