@@ -85,8 +85,10 @@ test "case and the way an accent is typed don't make another holder, but an acce
   expect excesses(with_errors(errors)) == "Zo\u{eb} 13, Zoe 2, Zo e 16"
 }
 
-// NOTES.md has an open question about this. Exactly, each of the two is due 2 cents.
-test "rounding is by row, so a holder with several can be more than a cent off" {
-  rows = List.filled(4, "Ann,shares,1,,"[..]) + List.filled(4, "Bo,shares,1,,"[..])
-  expect compare(table_of(rows), 0.04).accounts.map(account => account.due()) == [4, 0]
+test "two holders with the same rows are paid the same, and the old function's error is shown" {
+  rows = List.filled(100, "Ann,shares,1,,"[..]) + List.filled(100, "Bo,shares,1,,"[..])
+  expect compare(table_of(rows), 1).accounts.map(account => account.due()) == [50, 50]
+
+  // Each is due 1,000.60, and the old function gives each 1,001.00.
+  expect excesses(compare(table_of(rows), 2_001.20)) == "Ann 40, Bo 40"
 }
