@@ -1,13 +1,15 @@
 // Sets the old function's answer beside the exact one, holder by holder. Sums are in cents.
 import ./cap_table { CapTable }
+import ./cents { is_within_a_cent }
 import ./holders {
-  Account, accounts_of, assigned_in, due_in, excess_in, is_as_first_listed, is_by_holder,
+  Account, Line, accounts_of, assigned_in, due_in, excess_in, is_as_first_listed, is_by_holder,
   rows_by_holder,
 }
 import ./old_method { ThreePasses }
 import ./price { Price }
 import ./securities { Amount }
 import ./settlement
+import ./solver { total_debt, worth }
 
 pub type Comparison {
   pub readonly offer: Amount,
@@ -29,6 +31,18 @@ spec fn is_furthest_off(named: Account?, accounts: [Account], sign: Int) -> Bool
         and every account in accounts { sign * excess_in(account.lines) <= error }
         and furthest == accounts.first_where(account => sign * excess_in(account.lines) == error)
     }
+  }
+}
+
+// True if these lines are paid, in all, within a cent of what they're worth at `price`, or of their
+// part of an offer that's less than the bonds' `debt`.
+spec fn is_paid_its_due(lines: [Line], price: Price, offer: Int, debt: Int) -> Bool {
+  if offer >= debt {
+    exact = lines.sum(line => worth(line.security, price))
+    is_within_a_cent(due_in(lines), exact, 10_000 * price.shares.value())
+  } else {
+    exact = lines.sum(line => line.security.face_value().units * offer)
+    is_within_a_cent(due_in(lines), exact, debt)
   }
 }
 
@@ -79,6 +93,18 @@ pub fn compare(table: CapTable, offer: Amount) -> Comparison {
   claim succeeds == (old_method.estimate returned _)
   claim if succeeds {
     result.offer == offer and is_as_first_listed(result.accounts, table.holdings)
+  }
+
+  // No holder gains or loses a cent by rounding, however many rows they have.
+  claim if succeeds {
+    every account in result.accounts {
+      is_paid_its_due(
+        account.lines,
+        result.exact_price,
+        offer.units,
+        total_debt(table.securities()),
+      )
+    }
   }
 
   // The old function is asked about the same deal.
