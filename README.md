@@ -65,10 +65,11 @@ Of the exact answer:
   - What everyone is due at the exact price comes to the offer with no rounding, and no other price does that.
   - A bond is converted if its shares are worth more than its face value, and is paid for those shares
     alone. Otherwise it's paid exactly its face value.
-  - Each row's payment is less than a cent from what it's due. A holder with several rows can be
-    further off in all (see NOTES.md).
+  - Each row's payment is less than a cent from what it's due.
 - If it doesn't, the price is 0, and the bonds share the offer by face value, each to within a cent.
-- The spare cents go to the rows that would lose the most by rounding down, and the earlier row wins a tie.
+- Either way, each holder's total is less than a cent from what they're due, however many rows they have.
+- The spare cents go to the holders whose totals would lose the most by rounding down, and each
+  holder's go to their rows that would. Whichever is listed first wins a tie.
 - No share or option is paid while any bond gets less than its face value.
 
 Of the comparison, whatever the old function returns:
@@ -102,5 +103,5 @@ test/readme.py runs the examples on this page.
 ## Where things are
 - analysts/three_passes.py is the old function, and src/old_method.stet and .py call it.
 - src/solver.stet finds the price, src/cents.stet rounds, and src/settlement.stet pays each row.
-- src/holders.stet gathers each holder's rows, src/comparison.stet compares the two answers, and
-  src/report.stet lays them out.
+- src/holders.stet gathers each holder's rows, and src/partition.stet says that none is lost or shared.
+- src/comparison.stet compares the two answers, and src/report.stet lays them out.

@@ -2,6 +2,7 @@
 part proofs/cents
 
 import big { Integer }
+import ./partition { in_row_order, is_partition, subtotals_add_up }
 
 // True if `cents` is `numerator / denominator` rounded up or down, and so equal to it if it's
 // whole.
@@ -22,12 +23,98 @@ pub spec fn is_fairly_rounded(gains: [Int], cent: Int) -> Bool {
   }
 }
 
-// Each amount is a numerator over `denominator`, in cents. All are rounded down, and the cents that
-// are left go to those that lost the most, or to the earlier of two that lost the same.
-pub fn apportion(total: Int, numerators: [Integer], denominator: Integer) -> List<Int> {
-  proved require denominator.value() > 0
+// True if each holder's rows gain less than a cent in all, and lose less, and the rounding is fair
+// both among the holders and among the rows of each.
+pub spec fn is_rounded_by_holder(gains: [Int], holders: [List<Int>], cent: Int) -> Bool {
+  is_partition(holders, gains.size)
+    and every rows in holders { -cent < rows.sum(row => gains[row]) < cent }
+    and is_fairly_rounded(holders.map(rows => rows.sum(row => gains[row])), cent)
+    and every rows in holders { is_fairly_rounded(rows.map(row => gains[row]), cent) }
+}
+
+// Each row's amount is a numerator over `denominator`, in cents, and `holders` lists the rows of
+// each holder. Their totals are rounded first, or a holder could gain most of a cent on every row.
+pub fn apportion_by_holder(
+  total: Int,
+  numerators: [Integer],
+  denominator: Integer,
+  holders: [List<Int>],
+) -> List<Int> {
+  proved require denominator.value() > 0 and is_partition(holders, numerators.size)
   proved require every numerator in numerators { numerator.value() >= 0 }
   proved require total_of(numerators) == total * denominator.value()
+
+  claim never panics except ["deep recursion"]
+  claim result.size == numerators.size and result.sum() == total
+  claim every i, cents in result {
+    cents >= 0 and is_within_a_cent(cents, numerators[i].value(), denominator.value())
+  }
+
+  claim is_rounded_by_holder(
+    range_list(0, result.size).map(i => result[i] * denominator.value() - numerators[i].value()),
+    holders,
+    denominator.value(),
+  )
+
+  var owed = List<List<Integer>>(), subtotals = List<Integer>()
+  for at, rows in holders {
+    invariant owed.size == at and subtotals.size == at
+    invariant every i in 0..at {
+      owed[i] == holders[i].map(row => numerators[row])
+        and subtotals[i].value() == total_of(owed[i])
+    }
+
+    own = rows.map(row => numerators[row])
+    subtotals.push(add_up(own))
+    owed.push(own)
+  }
+
+  spec exact = numerators.map(numerator => numerator.value())
+  prove every at, rows in holders { subtotals[at].value() == rows.sum(row => exact[row]) }
+  proof subtotals_add_up(holders, exact)
+  prove total_of(subtotals) == total_of(numerators)
+
+  totals = apportion(total, subtotals, denominator)
+  paid = List.filled_by(holders.size, at => apportion(totals[at], owed[at], denominator))
+  cents = in_row_order(holders, paid, numerators.size)
+
+  prove every at, rows in holders { rows.sum(row => cents[row]) == totals[at] } by {
+    prove rows.map(row => cents[row]) == paid[at]
+  }
+
+  proof subtotals_add_up(holders, cents)
+  spec cent = denominator.value()
+  spec gains = range_list(0, cents.size).map(i => cents[i] * cent - numerators[i].value())
+  prove every at, rows in holders {
+    rows.sum(row => gains[row]) == totals[at] * cent - subtotals[at].value()
+  } by {
+    gains_add_up(rows, gains, cents, exact, cent)
+  }
+
+  prove holders.map(rows => rows.sum(row => gains[row]))
+    == range_list(0, totals.size).map(at => totals[at] * cent - subtotals[at].value())
+  prove every at, rows in holders { is_fairly_rounded(rows.map(row => gains[row]), cent) } by {
+    prove rows.map(row => gains[row])
+      == range_list(0, paid[at].size).map(i => paid[at][i] * cent - owed[at][i].value())
+  }
+
+  cents
+}
+
+fn add_up(numbers: [Integer]) -> Integer {
+  claim result.value() == total_of(numbers)
+
+  var sum = Integer.from_int(0)
+  for number in numbers { sum = sum.add(number) }
+  sum
+}
+
+// Rounds every amount down, and gives the cents that are left of `total` to those that lost the
+// most, or to the earlier of two that lost the same.
+fn apportion(total: Int, numerators: [Integer], denominator: Integer) -> List<Int> {
+  proved require denominator.value() > 0
+  proved require every numerator in numerators { numerator.value() >= 0 }
+  proved require is_within_a_cent(total, total_of(numerators), denominator.value())
 
   claim result.size == numerators.size and result.sum() == total
   claim every i, cents in result {

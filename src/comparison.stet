@@ -1,14 +1,16 @@
 // Sets the old function's answer beside the exact one, holder by holder. Sums are in cents.
+part proofs/comparison
+
 import ./cap_table { CapTable }
-import ./cents { is_within_a_cent }
+import ./cents { gains_add_up, is_within_a_cent }
 import ./holders {
   Account, Line, accounts_of, assigned_in, due_in, excess_in, is_as_first_listed, is_by_holder,
   rows_by_holder,
 }
 import ./old_method { ThreePasses }
 import ./price { Price }
-import ./securities { Amount }
-import ./settlement
+import ./securities { Amount, Security }
+import ./settlement { Settlement, is_rounded_in_full, is_rounded_short }
 import ./solver { total_debt, worth }
 
 pub type Comparison {
@@ -114,7 +116,7 @@ pub fn compare(table: CapTable, offer: Amount) -> Comparison {
 
   // What's due is what `settle` gives for this table and offer, whatever the old function returns.
   claim if succeeds {
-    exact = settlement.settle(table.securities(), offer)
+    exact = settlement.settle(table.securities(), rows_by_holder(table.holdings), offer)
     result.exact_price == exact.price and every old_method.estimate(_, _) returned estimate {
       identical(result.old_price, estimate.price)
         and is_by_holder(result.accounts, table.holdings, exact.payments, estimate.payments)
@@ -125,8 +127,14 @@ pub fn compare(table: CapTable, offer: Amount) -> Comparison {
 
   securities = table.securities()
   holders = rows_by_holder(table.holdings)
-  exact = settlement.settle(securities, offer)
+  exact = settlement.settle(securities, holders, offer)
   estimate = old_method.estimate(securities, offer)
   accounts = accounts_of(holders, table.holdings, exact.payments, estimate.payments)
+  prove every at, account in accounts {
+    is_paid_its_due(account.lines, exact.price, offer.units, total_debt(securities))
+  } by {
+    holder_is_paid(account.lines, holders[at], securities, holders, exact, offer)
+  }
+
   Comparison { offer, exact_price: exact.price, old_price: estimate.price, accounts }
 }

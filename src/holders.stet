@@ -133,6 +133,14 @@ pub fn accounts_of(
 
   claim is_by_holder(result, holdings, due, assigned)
   claim is_as_first_listed(result, holdings)
+  claim result.size == holders.size and every at, rows in holders {
+    result[at].lines == rows.map(row => Line {
+      security: holdings[row].security,
+      due: due[row],
+      assigned: assigned[row],
+    })
+  }
+
   claim result.sum(account => due_in(account.lines)) == due.sum(payment => payment.amount.units)
   claim result.sum(account => assigned_in(account.lines)) == assigned.sum(payment => payment.cents)
 

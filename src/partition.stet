@@ -1,4 +1,4 @@
-// Rows, by their positions, divided into groups. Only claims and proofs use this module.
+// Rows, by their positions, divided into groups.
 
 // True if each of the rows from 0 up to `size` is in just one group, once, and nothing else is.
 pub spec fn is_partition(groups: [List<Int>], size: Int) -> Bool {
@@ -13,6 +13,36 @@ spec fn are_disjoint(groups: [List<Int>], size: Int) -> Bool {
       0 <= row < size and every earlier in 0..i { not groups[earlier].has(row) }
     }
   }
+}
+
+// Takes an amount for each row of each group, and lists them in the order of the rows.
+pub fn in_row_order(groups: [List<Int>], amounts: [List<Int>], size: Size) -> List<Int> {
+  proved require is_partition(groups, size) and amounts.size == groups.size
+  proved require every at, rows in groups { amounts[at].size == rows.size }
+
+  claim result.size == size
+  claim every at, rows in groups {
+    every i, row in rows { result[row] == amounts[at][i] }
+  }
+
+  var by_row = List.filled(size, 0)
+  for at, rows in groups {
+    invariant by_row.size == size and every earlier in 0..at {
+      every j, done in groups[earlier] { by_row[done] == amounts[earlier][j] }
+    }
+
+    for i, row in rows {
+      invariant by_row.size == size and every earlier in 0..at {
+        every j, done in groups[earlier] { by_row[done] == amounts[earlier][j] }
+      }
+
+      invariant every j in 0..i { by_row[rows[j]] == amounts[at][j] }
+
+      by_row[row] = amounts[at][i]
+    }
+  }
+
+  by_row
 }
 
 // The groups' subtotals add up to the total.

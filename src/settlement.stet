@@ -2,7 +2,8 @@
 part proofs/settlement
 
 import big { Integer }
-import ./cents { apportion, is_fairly_rounded, is_within_a_cent, total_of }
+import ./cents { apportion_by_holder, is_rounded_by_holder, is_within_a_cent, total_of }
+import ./partition { is_partition }
 import ./price { Price, micros_per_cent }
 import ./securities { Amount, Money, Outcome, Payment, Security }
 import ./solver { debt_of, exact_price, threshold_of, total_debt, worth }
@@ -48,30 +49,44 @@ pub spec fn is_paid_short(security: Security, payment: Payment, offer: Int, debt
   }
 }
 
-// True if the spare cents went to the right rows, when the offer covers the bonds.
-spec fn is_rounded_in_full(securities: [Security], payments: [Payment], price: Price) -> Bool {
+// True if the spare cents went to the right holders and rows, when the offer covers the bonds.
+pub spec fn is_rounded_in_full(
+  securities: [Security],
+  holders: [List<Int>],
+  payments: [Payment],
+  price: Price,
+) -> Bool {
   cent = 10_000 * price.shares.value()
   payments.size == securities.size
-    and is_fairly_rounded(
+    and is_rounded_by_holder(
       range_list(0, payments.size)
         .map(i => payments[i].amount.units * cent - worth(securities[i], price)),
+      holders,
       cent,
     )
 }
 
 // The same, when it doesn't.
-spec fn is_rounded_short(securities: [Security], payments: [Payment], offer: Int) -> Bool {
+pub spec fn is_rounded_short(
+  securities: [Security],
+  holders: [List<Int>],
+  payments: [Payment],
+  offer: Int,
+) -> Bool {
   debt = total_debt(securities)
   payments.size == securities.size
-    and is_fairly_rounded(
+    and is_rounded_by_holder(
       range_list(0, payments.size)
         .map(i => payments[i].amount.units * debt - securities[i].face_value().units * offer),
+      holders,
       debt,
     )
 }
 
-pub fn settle(securities: [Security], offer: Amount) -> Settlement {
+// `holders` has the positions of each holder's securities, and only affects the spare cents.
+pub fn settle(securities: [Security], holders: [List<Int>], offer: Amount) -> Settlement {
   require not securities.is_empty()
+  proved require is_partition(holders, securities.size)
 
   claim never panics except ["deep recursion"]  // The big library recurses, on huge numbers.
   claim result.payments.size == securities.size
@@ -91,9 +106,9 @@ pub fn settle(securities: [Security], offer: Amount) -> Settlement {
   }
 
   claim if offer.units >= total_debt(securities) {
-    is_rounded_in_full(securities, result.payments, result.price)
+    is_rounded_in_full(securities, holders, result.payments, result.price)
   } else {
-    is_rounded_short(securities, result.payments, offer.units)
+    is_rounded_short(securities, holders, result.payments, offer.units)
   }
 
   // Nobody who ranks below the bonds is paid while a bondholder is out of pocket.
@@ -109,25 +124,31 @@ pub fn settle(securities: [Security], offer: Amount) -> Settlement {
   debt = debt_of(securities)
   is_short = debt.compare(Integer.from_int(offer.units)) > 0
   payments = if is_short {
-    pay_short(securities, offer, debt)
+    pay_short(securities, holders, offer, debt)
   } else {
-    pay_in_full(securities, offer, price)
+    pay_in_full(securities, holders, offer, price)
   }
 
   Settlement { price, payments }
 }
 
-fn pay_in_full(securities: [Security], offer: Amount, price: Price) -> List<Payment> {
+fn pay_in_full(
+  securities: [Security],
+  holders: [List<Int>],
+  offer: Amount,
+  price: Price,
+) -> List<Payment> {
+  proved require is_partition(holders, securities.size)
   proved require securities.sum(security => worth(security, price))
     == offer.units * 10_000 * price.shares.value()
   claim result.size == securities.size
     and result.sum(payment => payment.amount.units) == offer.units
   claim every i, security in securities { is_paid_in_full(security, result[i], price) }
   claim every i, security in securities { result[i].amount >= security.face_value() }
-  claim is_rounded_in_full(securities, result, price)
+  claim is_rounded_in_full(securities, holders, result, price)
 
   dues = securities.map(security => due_at(security, price))
-  cents = apportion(offer.units, dues, price.shares.mul_int(micros_per_cent))
+  cents = apportion_by_holder(offer.units, dues, price.shares.mul_int(micros_per_cent), holders)
   payments = List.filled_by(securities.size, i => Payment {
     outcome: outcome_at(securities[i], price),
     amount: Money.units(cents[i]),
@@ -143,7 +164,13 @@ fn pay_in_full(securities: [Security], offer: Amount, price: Price) -> List<Paym
 }
 
 // The bonds rank equally, and take the whole offer by face value.
-fn pay_short(securities: [Security], offer: Amount, debt: Integer) -> List<Payment> {
+fn pay_short(
+  securities: [Security],
+  holders: [List<Int>],
+  offer: Amount,
+  debt: Integer,
+) -> List<Payment> {
+  proved require is_partition(holders, securities.size)
   proved require debt.value() == total_debt(securities) and offer.units < debt.value()
   claim result.size == securities.size
     and result.sum(payment => payment.amount.units) == offer.units
@@ -151,7 +178,7 @@ fn pay_short(securities: [Security], offer: Amount, debt: Integer) -> List<Payme
     is_paid_short(security, result[i], offer.units, debt.value())
   }
 
-  claim is_rounded_short(securities, result, offer.units)
+  claim is_rounded_short(securities, holders, result, offer.units)
 
   dues =
     securities.map(security => Integer.from_int(security.face_value().units).mul_int(offer.units))
@@ -161,7 +188,7 @@ fn pay_short(securities: [Security], offer: Amount, debt: Integer) -> List<Payme
     security => security.face_value().units,
     security => security.face_value().units * offer.units,
   )
-  cents = apportion(offer.units, dues, debt)
+  cents = apportion_by_holder(offer.units, dues, debt, holders)
   List.filled_by(securities.size, i => Payment {
     outcome: outcome_when_short(securities[i]),
     amount: Money.units(cents[i]),

@@ -1,7 +1,12 @@
 import ./securities { PerShare }
 
+// Gives each security a holder of its own.
+fn settle_apart(securities: [Security], offer: Amount) -> Settlement {
+  settle(securities, List.filled_by(securities.size, row => [row]), offer)
+}
+
 fn paid(securities: [Security], offer: Amount) -> Text {
-  settle(securities, offer).payments
+  settle_apart(securities, offer).payments
     .map(payment => "{payment.outcome.label} {payment.amount}")
     .join(", ")
 }
@@ -86,7 +91,7 @@ test "it agrees with trying every set of decisions" (
   })
 
   securities.push(:shares(shares))
-  settlement = settle(securities, Money.units(offer))
+  settlement = settle_apart(securities, Money.units(offer))
   expect settlement.payments.sum(payment => payment.amount.units) == offer
 
   stable = stable_decisions(shares, rights, offer)

@@ -50,10 +50,10 @@ def exact(rows, offer):
         price = better
 
 
-def in_cents(amounts, offer):
+def in_cents(amounts, total):
     cents = [math.floor(amount * 100) for amount in amounts]
     by_loss = sorted(range(len(cents)), key=lambda i: cents[i] - amounts[i] * 100)
-    for i in by_loss[: int(offer * 100) - sum(cents)]:
+    for i in by_loss[: total - sum(cents)]:
         cents[i] += 1
     return cents
 
@@ -101,15 +101,17 @@ def furthest_off(errors):
 def expected(rows, offer):
     """Returns the exact price, and the cells of an offer's table and of its row in the summary."""
     price, dues = exact(rows, offer)
-    due = in_cents([amount for _, amount in dues], offer)
     old_price, old = old_answer(rows, offer)
 
     by_holder = {}
     for i, row in enumerate(rows):
         by_holder.setdefault(row.holder.lower(), []).append(i)
 
+    totals = in_cents([sum(dues[i][1] for i in own) for own in by_holder.values()], int(offer * 100))
+
     table, excesses = [], []
-    for own in by_holder.values():
+    for own, total in zip(by_holder.values(), totals):
+        due = dict(zip(own, in_cents([dues[i][1] for i in own], total)))
         name = rows[own[0]].holder
         for i in own:
             old_outcome, assigned = old[i]
@@ -212,5 +214,9 @@ twins = [Row(name, "shares", 500) for name in ["Zed", "Ann"]]
 twins += [Row(name, "options", 1500, "10") for name in ["Yan", "Bo"]]
 check(twins, ["20000"])
 check(twins[::-1], ["20000"])
+
+# Half a cent a row would add up to dollars here, for shares and for bonds that aren't covered.
+check([Row(name, "shares", 1) for name in ["Ann", "Bo"] for _ in range(1000)], ["20012", "20008"])
+check([twins[0], *(Row(name, "bond", 1, "", "20") for name in ["Bo", "Cy"] for _ in range(1000))], ["20012"])
 
 check(random_deal(100_000, 10_000), ["5000000000"])

@@ -5,9 +5,10 @@ spec fn is_split(numerator: Int, denominator: Int, quotient: Int, remainder: Int
   quotient * denominator + remainder == numerator and quotient >= 0 and 0 <= remainder < denominator
 }
 
-// Each loss is under a cent, so it takes at least `left_over` of them to add up to that many cents.
+// Each loss is under a cent, so it takes at least `left_over` of them to come within a cent of
+// that.
 proof fn enough_have_lost(losses: [Integer], by_loss: [Int], left_over: Int, cent: Int) {
-  require cent > 0, total_of(losses) == left_over * cent
+  require cent > 0, is_within_a_cent(left_over, total_of(losses), cent)
   require every loss in losses { 0 <= loss.value() < cent }
   require by_loss.all_distinct(at => at), every at in 0..losses.size { by_loss.has(at) }
   require by_loss.size == losses.size, every at in by_loss { 0 <= at < losses.size }
@@ -37,4 +38,16 @@ proof fn enough_have_lost(losses: [Integer], by_loss: [Int], left_over: Int, cen
 proof fn counted_once(indexes: [Int], at: Int) {
   require indexes.all_distinct(index => index)
   claim indexes.count_of(at) == if indexes.has(at) { 1 } else { 0 }
+}
+
+// What some rows gain in all is all that they're paid, less all that they're due.
+pub proof fn gains_add_up(rows: [Int], gains: [Int], paid: [Int], due: [Int], cent: Int) {
+  require paid.size == gains.size and due.size == gains.size
+  require every row in rows {
+    0 <= row < gains.size and gains[row] == paid[row] * cent - due[row]
+  }
+
+  claim rows.sum(row => gains[row]) == rows.sum(row => paid[row]) * cent - rows.sum(row => due[row])
+
+  if rows.size > 0 { gains_add_up(rows[..rows.size - 1], gains, paid, due, cent) }
 }

@@ -1,0 +1,46 @@
+// Why an account's total is the one that was rounded for its holder.
+part of comparison
+
+proof fn holder_is_paid(
+  lines: [Line],
+  rows: [Int],
+  securities: [Security],
+  holders: [List<Int>],
+  exact: Settlement,
+  offer: Amount,
+) {
+  require holders.has(rows), lines.size == rows.size, exact.payments.size == securities.size
+  require every i, row in rows {
+    0 <= row < securities.size
+      and lines[i].security == securities[row]
+      and lines[i].due == exact.payments[row]
+  }
+
+  require if offer.units >= total_debt(securities) {
+    is_rounded_in_full(securities, holders, exact.payments, exact.price)
+  } else {
+    is_rounded_short(securities, holders, exact.payments, offer.units)
+  }
+
+  claim is_paid_its_due(lines, exact.price, offer.units, total_debt(securities))
+
+  paid = exact.payments.map(payment => payment.amount.units)
+  prove due_in(lines) == rows.sum(row => paid[row])
+  if offer.units >= total_debt(securities) {
+    cent = 10_000 * exact.price.shares.value()
+    due = securities.map(security => worth(security, exact.price))
+    gains = range_list(0, exact.payments.size)
+      .map(i => exact.payments[i].amount.units * cent - worth(securities[i], exact.price))
+    gains_add_up(rows, gains, paid, due, cent)
+    prove lines.sum(line => worth(line.security, exact.price)) == rows.sum(row => due[row])
+  } else {
+    cent = total_debt(securities)
+    due = securities.map(security => security.face_value().units * offer.units)
+    gains = range_list(0, exact.payments.size).map(
+      i => exact.payments[i].amount.units * cent - securities[i].face_value().units * offer.units
+    )
+    gains_add_up(rows, gains, paid, due, cent)
+    prove lines.sum(line => line.security.face_value().units * offer.units)
+      == rows.sum(row => due[row])
+  }
+}
