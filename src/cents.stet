@@ -116,6 +116,7 @@ fn apportion(total: Int, numerators: [Integer], denominator: Integer) -> List<In
   proved require every numerator in numerators { numerator.value() >= 0 }
   proved require is_within_a_cent(total, total_of(numerators), denominator.value())
 
+  claim never panics except ["deep recursion"]
   claim result.size == numerators.size and result.sum() == total
   claim every i, cents in result {
     cents >= 0 and is_within_a_cent(cents, numerators[i].value(), denominator.value())
@@ -158,8 +159,19 @@ fn apportion(total: Int, numerators: [Integer], denominator: Integer) -> List<In
       cents[i] == rounded_down[i] or (cents[i] == rounded_down[i] + 1 and losses[i].value() > 0)
     }
 
+    // No amount can pass the total, so this fits.
+    proof item_within_sum(cents, by_loss[rank])
     cents[by_loss[rank]] += 1
   }
+
+  // Only the first `left_over` by loss were rounded up.
+  proof first_by_loss_is_fair(
+    range_list(0, cents.size).map(i => cents[i] * denominator.value() - numerators[i].value()),
+    losses,
+    by_loss,
+    left_over,
+    denominator.value(),
+  )
 
   cents
 }

@@ -1,4 +1,5 @@
-// Why no cent that's left over goes to an amount that was already whole.
+// Why the cents that are left over go to the right amounts, and never to one that was already
+// whole.
 part of cents
 
 spec fn is_split(numerator: Int, denominator: Int, quotient: Int, remainder: Int) -> Bool {
@@ -38,6 +39,36 @@ proof fn enough_have_lost(losses: [Integer], by_loss: [Int], left_over: Int, cen
 proof fn counted_once(indexes: [Int], at: Int) {
   require indexes.all_distinct(index => index)
   claim indexes.count_of(at) == if indexes.has(at) { 1 } else { 0 }
+}
+
+proof fn item_within_sum(amounts: [Int], at: Int) {
+  require 0 <= at < amounts.size, every amount in amounts { amount >= 0 }
+  claim amounts[at] <= amounts.sum()
+}
+
+proof fn first_by_loss_is_fair(
+  gains: [Int],
+  losses: [Integer],
+  by_loss: [Int],
+  left_over: Int,
+  cent: Int,
+) {
+  require gains.size == losses.size, by_loss.size == losses.size, 0 <= left_over <= losses.size
+  require every loss in losses { 0 <= loss.value() < cent }
+  require every at in by_loss { 0 <= at < losses.size },
+    every at in 0..losses.size { by_loss.has(at) }
+  require every i in 0..by_loss.size {
+    every j in 0..i {
+      losses[by_loss[j]].value() > losses[by_loss[i]].value()
+        or (losses[by_loss[j]].value() == losses[by_loss[i]].value() and by_loss[j] < by_loss[i])
+    }
+  }
+
+  require every rank, at in by_loss {
+    gains[at] == if rank < left_over { cent - losses[at].value() } else { -losses[at].value() }
+  }
+
+  claim is_fairly_rounded(gains, cent)
 }
 
 // What some rows gain in all is all that they're paid, less all that they're due.
