@@ -72,17 +72,22 @@ pub fn apportion_by_holder(
   spec exact = numerators.map(numerator => numerator.value())
   prove every at, rows in holders { subtotals[at].value() == rows.sum(row => exact[row]) }
   proof subtotals_add_up(holders, exact)
+
+  // The holders are owed all that the rows are.
   prove total_of(subtotals) == total_of(numerators)
 
   totals = apportion(total, subtotals, denominator)
   paid = List.filled_by(holders.size, at => apportion(totals[at], owed[at], denominator))
   cents = in_row_order(holders, paid, numerators.size)
 
+  // A holder's rows get just that holder's total.
   prove every at, rows in holders { rows.sum(row => cents[row]) == totals[at] } by {
     prove rows.map(row => cents[row]) == paid[at]
   }
 
   proof subtotals_add_up(holders, cents)
+
+  // So each holder gains what the first rounding gave them, and each row what the second did.
   spec cent = denominator.value()
   spec gains = range_list(0, cents.size).map(i => cents[i] * cent - numerators[i].value())
   prove every at, rows in holders {
@@ -109,8 +114,8 @@ fn add_up(numbers: [Integer]) -> Integer {
   sum
 }
 
-// Rounds every amount down, and gives the cents that are left of `total` to those that lost the
-// most, or to the earlier of two that lost the same.
+// `total` is the amounts' sum, rounded either way. All are rounded down, and the cents that are
+// left go to those that lost the most, or to the earlier of two that lost the same.
 fn apportion(total: Int, numerators: [Integer], denominator: Integer) -> List<Int> {
   proved require denominator.value() > 0
   proved require every numerator in numerators { numerator.value() >= 0 }

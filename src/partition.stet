@@ -27,16 +27,11 @@ pub fn in_row_order(groups: [List<Int>], amounts: [List<Int>], size: Size) -> Li
 
   var by_row = List.filled(size, 0)
   for at, rows in groups {
-    invariant by_row.size == size and every earlier in 0..at {
-      every j, done in groups[earlier] { by_row[done] == amounts[earlier][j] }
-    }
-
     for i, row in rows {
+      // No row is in two groups, so nothing that an earlier group wrote is overwritten.
       invariant by_row.size == size and every earlier in 0..at {
         every j, done in groups[earlier] { by_row[done] == amounts[earlier][j] }
       }
-
-      invariant every j in 0..i { by_row[rows[j]] == amounts[at][j] }
 
       by_row[row] = amounts[at][i]
     }
@@ -62,10 +57,6 @@ proof fn sum_of_groups(groups: [List<Int>], amounts: [Int]) {
     (others, last) = (groups[..groups.size - 1], groups[groups.size - 1])
     sum_of_groups(others, amounts)
     sum_of_rows(last, amounts)
-    prove every row in 0..amounts.size {
-      is_in_any(groups, row) == (is_in_any(others, row) or last.has(row))
-        and not (is_in_any(others, row) and last.has(row))
-    }
   }
 }
 
