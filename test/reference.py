@@ -146,6 +146,7 @@ def check_offer(rows, offer, section, summary_line):
     shown = re.fullmatch(r"Offer (\S+): exact price (\S+)(?: \((\S+) / (\S+)\))?, old price (\S+)", heading)
     assert [shown[1], shown[2], shown[5]] == summary[:3], f"printed {heading!r}, and expected {summary[:3]}"
     assert price == (number(shown[3]) / number(shown[4]) if shown[3] else 0), heading
+    assert not shown[4] or number(shown[4]) == sum(terms(row, price)[1] for row in rows), heading
 
     for line, cells in zip(lines, table, strict=True):
         expect_cells(line, cells)
