@@ -5,8 +5,14 @@
   analysts/three_passes.py was written from the spec's description, with the treasury stock method
   for options. If the real one differs, the old figures in every comparison will too.
 - **Is it right to round each holder's total first, and then their rows?** The spec doesn't say how
-  to round. This way keeps rule 4 for holders as well as rows, but two like rows of different holders
-  can get their spare cents in a different order than if each row were rounded by itself.
+  to round. This way keeps rule 4 however many rows a holder has. If the paying agent rounds each row
+  by itself, some rows will differ from theirs by a cent.
+- **Is a name enough to say who a holder is?** Today "Weiß" and "Weiss" are one holder, as are two
+  people with the same name, and both are shown under the first spelling. A name with an invisible
+  character in it is another holder, who looks the same. A column of holder ids would settle both.
+- **Should a holder called "Total" or "nobody" be refused?** Today they're paid like anyone else, and
+  print like the report's own words. So a spreadsheet's total row is counted if its kind is filled in.
+- **Should a repeated heading be allowed for a column that isn't used?** Today it's refused.
 - **Does the offer have to cover the bonds that are repaid?** Taken as yes, since payments to *all*
   holders add up to it. Other debt, cash, fees and taxes are outside it.
 - **Do option holders pay their exercise price in?** Taken as no: they're paid the price less the
@@ -31,10 +37,12 @@
 - A cap table needs at least one row of ordinary shares.
 - Share counts are whole numbers, so a bond's conversion is given as a count and not as a price.
 - Every option counts as vested. Leave out any that the deal cancels.
-- A number with too many decimal places is refused, and never rounded.
+- A number is never rounded, and is refused if it would have to be. A point is always a decimal
+  point, so an amount of 250.000 is 250.00. The largest amount is 92,233,720,368,547,758.07.
 - Headings may be in any order or case. Other columns, blank rows and spaces around a cell are ignored.
 - Lines may end in LF, CR LF or CR. A stray CR inside a line counts as a space.
-- A heading that's there twice is refused, even if it's one of the other columns.
+- If the offer doesn't cover the bonds, each is shown as "part repaid", even one whose part rounds to
+  nothing or to its whole face value.
 - Rows whose holders differ only in case belong to one holder, under the first spelling. A holder's
   rows are netted before they count as too much or too little.
 - Prices are shown to the nearest millionth, with a half going up, but every decision uses the

@@ -40,8 +40,8 @@ itself, so it can be a cent off on a row even when its price is right.
     210,000,000.00    15.078125  15.059853     216,707.12  216,707.13  Later staff (187,983.38)     Founders (107,074.52)
     300,000,000.00    20.703125  20.695876      85,974.67   85,974.68  Later staff (74,579.04)      Founders (42,479.90)
 
-It exits with 2 for a bad command line or cap table, and with 1 if the old function fails. One offer
-on 100,000 rows takes about a second.
+It exits with 2 for a bad command line or cap table, with 1 if the old function fails, and with 101
+if its output can't be written. One offer on 100,000 rows takes about a second.
 
 ## The cap table
 It's a CSV file with these columns and `holder`. A holder may have several rows.

@@ -42,6 +42,11 @@ test "a number that doesn't fit is refused, and never rounded" {
     == "face_value: must be a number with at most 2 decimal places, on line 3"
 }
 
+test "zeros after the last decimal place are allowed" {
+  expect CapTable.read("{header}Ann,shares,1,,\nBo,bond,1,,250.000\n").holdings[1].security
+    == :bond(1, 250)
+}
+
 test "an unknown kind or a short row is refused" {
   expect refusal("Bo,warrant,1,,")
     == "kind: must be one of the allowed values (shares, options, bond), on line 3"

@@ -31,6 +31,11 @@ test "bonds share an offer that doesn't cover them" {
   expect paid(securities, 0) == "sold 0.00, lapsed 0.00, part repaid 0.00, part repaid 0.00"
 }
 
+test "a bond whose part rounds up to its face value is still part repaid" {
+  expect paid([:shares(1), :bond(1, 1), :bond(1, 1_000)], 1_000.99)
+    == "sold 0.00, part repaid 1.00, part repaid 999.99"
+}
+
 test "the largest numbers don't overflow" {
   most = Int.max_value()
   securities: List<Security> = [
