@@ -85,7 +85,6 @@ test "case and the way an accent is typed don't make another holder, but an acce
   expect excesses(with_errors(errors)) == "Zo\u{eb} 13, Zoe 2, Zo e 16"
 }
 
-// NOTES.md has an open question about this.
 test "a sharp s matches ss, and an invisible mark makes another holder" {
   errors = [("Wei\u{df}", 1), ("Weiss", 2), ("Weiss\u{200e}", 4)]
   expect excesses(with_errors(errors)) == "Wei\u{df} 3, Weiss\u{200e} 4"
