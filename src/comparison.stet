@@ -11,7 +11,7 @@ import ./old_method { ThreePasses }
 import ./price { Price }
 import ./securities { Amount, Security }
 import ./settlement { Settlement, is_rounded_in_full, is_rounded_short }
-import ./solver { total_debt, worth }
+import ./solver { total_owed, worth }
 
 pub type Comparison {
   pub readonly offer: Amount,
@@ -43,7 +43,7 @@ spec fn is_paid_its_due(lines: [Line], price: Price, offer: Int, debt: Int) -> B
     exact = lines.sum(line => worth(line.security, price))
     is_within_a_cent(due_in(lines), exact, 10_000 * price.shares.value())
   } else {
-    exact = lines.sum(line => line.security.face_value().units * offer)
+    exact = lines.sum(line => line.security.owed().units * offer)
     is_within_a_cent(due_in(lines), exact, debt)
   }
 }
@@ -104,7 +104,7 @@ pub fn compare(table: CapTable, offer: Amount) -> Comparison {
         account.lines,
         result.exact_price,
         offer.units,
-        total_debt(table.securities()),
+        total_owed(table.securities()),
       )
     }
   }
@@ -131,7 +131,7 @@ pub fn compare(table: CapTable, offer: Amount) -> Comparison {
   estimate = old_method.estimate(securities, offer)
   accounts = accounts_of(holders, table.holdings, exact.payments, estimate.payments)
   prove every at, account in accounts {
-    is_paid_its_due(account.lines, exact.price, offer.units, total_debt(securities))
+    is_paid_its_due(account.lines, exact.price, offer.units, total_owed(securities))
   } by {
     holder_is_paid(account.lines, holders[at], securities, holders, exact, offer)
   }

@@ -15,7 +15,7 @@ pub type Security =
   | bond(converts_into: ShareCount, face_value: Amount)
 
 // What a holder is owed whatever the price is, which is nothing except for a bond.
-pub fn Security.face_value(self) -> Amount {
+pub fn Security.owed(self) -> Amount {
   claim result == if self is :bond(_, owed) { owed } else { 0 }
 
   match self {

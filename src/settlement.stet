@@ -6,7 +6,7 @@ import ./cents { apportion_by_holder, is_rounded_by_holder, is_within_a_cent, to
 import ./partition { is_partition }
 import ./price { Price, micros_per_cent }
 import ./securities { Amount, Money, Outcome, Payment, Security }
-import ./solver { debt_of, exact_price, threshold_of, total_debt, worth }
+import ./solver { owed_to, exact_price, threshold_of, total_owed, worth }
 
 // There's a payment for each security, in the same order.
 pub data Settlement { price: Price, payments: List<Payment> }
@@ -73,11 +73,11 @@ pub spec fn is_rounded_short(
   payments: [Payment],
   offer: Int,
 ) -> Bool {
-  debt = total_debt(securities)
+  debt = total_owed(securities)
   payments.size == securities.size
     and is_rounded_by_holder(
       range_list(0, payments.size)
-        .map(i => payments[i].amount.units * debt - securities[i].face_value().units * offer),
+        .map(i => payments[i].amount.units * debt - securities[i].owed().units * offer),
       holders,
       debt,
     )
@@ -93,7 +93,7 @@ pub fn settle(securities: [Security], holders: [List<Int>], offer: Amount) -> Se
   claim result.payments.sum(payment => payment.amount.units) == offer.units
 
   // The price is exact: before any rounding, what everyone is due at it comes to the offer.
-  claim if offer.units >= total_debt(securities) {
+  claim if offer.units >= total_owed(securities) {
     securities.sum(security => worth(security, result.price))
         == offer.units * 10_000 * result.price.shares.value()
       and every i, security in securities {
@@ -101,11 +101,11 @@ pub fn settle(securities: [Security], holders: [List<Int>], offer: Amount) -> Se
       }
   } else {
     result.price.micros.value() == 0 and every i, security in securities {
-      is_paid_short(security, result.payments[i], offer.units, total_debt(securities))
+      is_paid_short(security, result.payments[i], offer.units, total_owed(securities))
     }
   }
 
-  claim if offer.units >= total_debt(securities) {
+  claim if offer.units >= total_owed(securities) {
     is_rounded_in_full(securities, holders, result.payments, result.price)
   } else {
     is_rounded_short(securities, holders, result.payments, offer.units)
@@ -114,14 +114,14 @@ pub fn settle(securities: [Security], holders: [List<Int>], offer: Amount) -> Se
   // Nobody who ranks below the bonds is paid while a bondholder is out of pocket.
   claim every i, bond in securities {
     every j, other in securities {
-      if result.payments[i].amount < bond.face_value() and other is not :bond(_, _) {
+      if result.payments[i].amount < bond.owed() and other is not :bond(_, _) {
         result.payments[j].amount == 0
       }
     }
   }
 
   price = exact_price(securities, offer)
-  debt = debt_of(securities)
+  debt = owed_to(securities)
   is_short = debt.compare(Integer.from_int(offer.units)) > 0
   payments = if is_short {
     pay_short(securities, holders, offer, debt)
@@ -144,7 +144,7 @@ fn pay_in_full(
   claim result.size == securities.size
     and result.sum(payment => payment.amount.units) == offer.units
   claim every i, security in securities { is_paid_in_full(security, result[i], price) }
-  claim every i, security in securities { result[i].amount >= security.face_value() }
+  claim every i, security in securities { result[i].amount >= security.owed() }
   claim is_rounded_in_full(securities, holders, result, price)
 
   dues = securities.map(security => due_at(security, price))
@@ -155,7 +155,7 @@ fn pay_in_full(
   })
 
   prove every i, security in securities {
-    is_paid_in_full(security, payments[i], price) and payments[i].amount >= security.face_value()
+    is_paid_in_full(security, payments[i], price) and payments[i].amount >= security.owed()
   } by {
     rounding_keeps_terms(security, payments[i], price)
   }
@@ -171,7 +171,7 @@ fn pay_short(
   debt: Integer,
 ) -> List<Payment> {
   proved require is_partition(holders, securities.size)
-  proved require debt.value() == total_debt(securities) and offer.units < debt.value()
+  proved require debt.value() == total_owed(securities) and offer.units < debt.value()
   claim result.size == securities.size
     and result.sum(payment => payment.amount.units) == offer.units
   claim every i, security in securities {
@@ -180,13 +180,12 @@ fn pay_short(
 
   claim is_rounded_short(securities, holders, result, offer.units)
 
-  dues =
-    securities.map(security => Integer.from_int(security.face_value().units).mul_int(offer.units))
+  dues = securities.map(security => Integer.from_int(security.owed().units).mul_int(offer.units))
   proof sum_scaled(
     securities,
     offer.units,
-    security => security.face_value().units,
-    security => security.face_value().units * offer.units,
+    security => security.owed().units,
+    security => security.owed().units * offer.units,
   )
   cents = apportion_by_holder(offer.units, dues, debt, holders)
   List.filled_by(securities.size, i => Payment {

@@ -21,7 +21,7 @@ pub spec fn worth(security: Security, price: Price) -> Int {
 }
 
 // In cents.
-pub spec fn total_debt(securities: [Security]) -> Int {
+pub spec fn total_owed(securities: [Security]) -> Int {
   securities.sum(security => if security is :bond(_, face_value) { face_value.units } else { 0 })
 }
 
@@ -42,25 +42,25 @@ pub fn threshold_of(security: Security) -> Price {
 }
 
 // The face value of all the bonds, in cents.
-pub fn debt_of(securities: [Security]) -> Integer {
-  claim result.value() == total_debt(securities)
+pub fn owed_to(securities: [Security]) -> Integer {
+  claim result.value() == total_owed(securities)
 
   var debt = Integer.from_int(0)
-  for security in securities { debt = debt.add_int(security.face_value().units) }
+  for security in securities { debt = debt.add_int(security.owed().units) }
   debt
 }
 
 pub fn exact_price(securities: [Security], offer: Amount) -> Price {
   require not securities.is_empty()
 
-  claim if offer.units >= total_debt(securities) {
+  claim if offer.units >= total_owed(securities) {
     securities.sum(security => worth(security, result))
       == offer.units * 10_000 * result.shares.value()
   }
 
-  claim if offer.units <= total_debt(securities) { result.micros.value() == 0 }
+  claim if offer.units <= total_owed(securities) { result.micros.value() == 0 }
 
-  surplus = Integer.from_int(offer.units).sub(debt_of(securities)).mul_int(micros_per_cent)
+  surplus = Integer.from_int(offer.units).sub(owed_to(securities)).mul_int(micros_per_cent)
   if surplus.sign() <= 0 {
     zero = Price.zero()
     proof worth_at_zero(securities, zero)  // This covers an offer that's exactly the debt.
@@ -75,10 +75,10 @@ pub fn exact_price(securities: [Security], offer: Amount) -> Price {
 
   // Sorting the thresholds doesn't change what they gain in all.
   proof permutation_sum(thresholds, unsorted, threshold => gain(threshold, price))
-  proof worth_is_debt_and_gains(securities, unsorted, price)
+  proof worth_is_owed_and_gains(securities, unsorted, price)
 
   // The surplus is what's left after the face values.
-  prove surplus.value() == (offer.units - total_debt(securities)) * 10_000
+  prove surplus.value() == (offer.units - total_owed(securities)) * 10_000
 
   // The gains use up just that much.
   prove unsorted.sum(threshold => gain(threshold, price)) == surplus.value() * price.shares.value()

@@ -16,17 +16,17 @@ proof fn holder_is_paid(
       and lines[i].due == exact.payments[row]
   }
 
-  require if offer.units >= total_debt(securities) {
+  require if offer.units >= total_owed(securities) {
     is_rounded_in_full(securities, holders, exact.payments, exact.price)
   } else {
     is_rounded_short(securities, holders, exact.payments, offer.units)
   }
 
-  claim is_paid_its_due(lines, exact.price, offer.units, total_debt(securities))
+  claim is_paid_its_due(lines, exact.price, offer.units, total_owed(securities))
 
   paid = exact.payments.map(payment => payment.amount.units)
   prove due_in(lines) == rows.sum(row => paid[row])
-  if offer.units >= total_debt(securities) {
+  if offer.units >= total_owed(securities) {
     cent = 10_000 * exact.price.shares.value()
     due = securities.map(security => worth(security, exact.price))
     gains = range_list(0, exact.payments.size)
@@ -34,13 +34,11 @@ proof fn holder_is_paid(
     gains_add_up(rows, gains, paid, due, cent)
     prove lines.sum(line => worth(line.security, exact.price)) == rows.sum(row => due[row])
   } else {
-    cent = total_debt(securities)
-    due = securities.map(security => security.face_value().units * offer.units)
-    gains = range_list(0, exact.payments.size).map(
-      i => exact.payments[i].amount.units * cent - securities[i].face_value().units * offer.units
-    )
+    cent = total_owed(securities)
+    due = securities.map(security => security.owed().units * offer.units)
+    gains = range_list(0, exact.payments.size)
+      .map(i => exact.payments[i].amount.units * cent - securities[i].owed().units * offer.units)
     gains_add_up(rows, gains, paid, due, cent)
-    prove lines.sum(line => line.security.face_value().units * offer.units)
-      == rows.sum(row => due[row])
+    prove lines.sum(line => line.security.owed().units * offer.units) == rows.sum(row => due[row])
   }
 }

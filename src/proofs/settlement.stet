@@ -27,5 +27,5 @@ proof fn rounding_keeps_terms(security: Security, payment: Payment, price: Price
     10_000 * price.shares.value(),
   )
   claim is_paid_in_full(security, payment, price)
-  claim payment.amount >= security.face_value()
+  claim payment.amount >= security.owed()
 }

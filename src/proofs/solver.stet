@@ -55,29 +55,29 @@ proof fn gains_in_interval(thresholds: [Price], admitted: Int, price: Price) {
   sum_bounds(thresholds[admitted..], threshold => gain(threshold, price), 0, 0)
 }
 
-proof fn worth_is_face_value_and_gain(security: Security, threshold: Price, price: Price) {
+proof fn worth_is_owed_and_gain(security: Security, threshold: Price, price: Price) {
   require is_threshold(threshold, security)
   claim worth(security, price)
-    == security.face_value().units * 10_000 * price.shares.value() + gain(threshold, price)
+    == security.owed().units * 10_000 * price.shares.value() + gain(threshold, price)
 }
 
-proof fn worth_is_debt_and_gains(securities: [Security], thresholds: [Price], price: Price) {
+proof fn worth_is_owed_and_gains(securities: [Security], thresholds: [Price], price: Price) {
   require thresholds.size == securities.size
   require every i in 0..securities.size { is_threshold(thresholds[i], securities[i]) }
   claim securities.sum(security => worth(security, price))
-    == total_debt(securities) * 10_000 * price.shares.value()
+    == total_owed(securities) * 10_000 * price.shares.value()
       + thresholds.sum(threshold => gain(threshold, price))
 
   if securities.size > 0 {
     last = securities.size - 1
-    worth_is_debt_and_gains(securities[..last], thresholds[..last], price)
-    worth_is_face_value_and_gain(securities[last], thresholds[last], price)
+    worth_is_owed_and_gains(securities[..last], thresholds[..last], price)
+    worth_is_owed_and_gain(securities[last], thresholds[last], price)
   }
 }
 
 proof fn worth_at_zero(securities: [Security], zero: Price) {
   require zero.micros.value() == 0 and zero.shares.value() == 1
-  claim securities.sum(security => worth(security, zero)) == total_debt(securities) * 10_000
+  claim securities.sum(security => worth(security, zero)) == total_owed(securities) * 10_000
 }
 
 proof fn worth_rises(security: Security, high: Price, low: Price) {
