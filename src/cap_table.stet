@@ -1,7 +1,7 @@
 // Reads a cap table, the list of who holds what, from CSV.
 import csv
 import unicode
-import ./securities { Amount, ExercisePrice, Security, ShareCount }
+import ./securities { Amount, ExercisePrice, Preference, Rank, Security, ShareCount }
 
 pub data Holding { holder: Text, security: Security }
 
@@ -16,11 +16,17 @@ pub fn CapTable.securities(self) -> List<Security> {
   @holdings.map(holding => holding.security)
 }
 
-pub table Mistake  | message: Str {
-  no_holder        | "the holder is blank"
-  terms_of_shares  | "shares take no exercise_price or face_value"
-  terms_of_options | "options need an exercise_price, and take no face_value"
-  terms_of_bond    | "a bond needs a face_value, and takes no exercise_price"
+pub table Mistake      | message: Str {
+  no_holder            | "the holder is blank"
+  terms_of_shares      | "shares take no exercise_price or face_value"
+  terms_of_options     | "options need an exercise_price, and take no face_value"
+  terms_of_bond        | "a bond needs a face_value, and takes no exercise_price"
+  stray_exercise_price | "only options take an exercise_price"
+  stray_face_value     | "only a bond takes a face_value"
+  no_preference        | "preferred shares need a preference"
+  no_rank              | "preferred shares need a rank"
+  stray_preference     | "only preferred shares take a preference"
+  stray_rank           | "only preferred shares take a rank"
 }
 
 pub data BadRow { line: Size, mistake: Mistake }
@@ -35,7 +41,7 @@ pub NoShares is Shown {
   fn text(self) -> Text { "no row has the kind shares, so there's no share to price" }
 }
 
-type Kind = shares | options | bond
+type Kind = shares | options | bond | preferred
 
 data Row {
   holder: Text,
@@ -43,18 +49,34 @@ data Row {
   shares: ShareCount,
   exercise_price: ExercisePrice?,
   face_value: Amount?,
+  preference: Amount?,
+  rank: Rank?,
 }
 
 Row is csv.Csv
 
+fn Row.checked_preference(self) -> Preference {
+  amount = @preference else fail Mistake.no_preference
+  rank = @rank else fail Mistake.no_rank
+  Preference { amount, rank }
+}
+
 fn Row.security(self) -> Security {
+  if @kind is not :preferred {
+    if @preference is not none { fail Mistake.stray_preference }
+    if @rank is not none { fail Mistake.stray_rank }
+  }
+
   match (@kind, @exercise_price, @face_value) {
     (:shares, none, none) => :shares(@shares)
     (:options, some(exercise_price), none) => :options(@shares, exercise_price)
     (:bond, none, some(face_value)) => :bond(@shares, face_value)
+    (:preferred, none, none) => :preferred(@shares, @checked_preference())
     (:shares, _, _) => fail Mistake.terms_of_shares
     (:options, _, _) => fail Mistake.terms_of_options
     (:bond, _, _) => fail Mistake.terms_of_bond
+    (:preferred, some(_), _) => fail Mistake.stray_exercise_price
+    (:preferred, none, some(_)) => fail Mistake.stray_face_value
   }
 }
 
@@ -86,7 +108,7 @@ pub fn CapTable.read(text: Str) -> CapTable {
   var reader = csv.named_reader(tidy, ','), holdings = List<Holding>()
   reader.rename_columns(name => name.lower_ascii())
   while reader.next() {
-    row = reader.decode<Row>()
+    row = reader.decode<Row>(csv.RecordOptions { allow_missing: ["preference", "rank"] })
     holding = row.holding() catch mistake { fail BadRow { line: reader.line, mistake } }
     holdings.push(holding)
   }

@@ -1,4 +1,5 @@
 const header = "holder,kind,shares,exercise_price,face_value\n"
+const full_header = "holder,kind,shares,exercise_price,face_value,preference,rank\n"
 
 fn refusal_of(text: Str) -> Text {
   _ = CapTable.read(text) catch e { return "{e}" }
@@ -49,7 +50,7 @@ test "zeros after the last decimal place are allowed" {
 
 test "an unknown kind or a short row is refused" {
   expect refusal("Bo,warrant,1,,")
-    == "kind: must be one of the allowed values (shares, options, bond), on line 3"
+    == "kind: must be one of the allowed values (shares, options, bond, preferred), on line 3"
   expect refusal("Bo,shares,1")
     == "a row has a different number of cells than the header, on line 3"
 }
@@ -154,15 +155,18 @@ test "any holdings that are written out are read back" (
   var writer = csv.Writer.for_programs(',')
   for holding in holdings {
     terms: List<Text> = match holding.security {
-      :shares(count) => ["shares", "{count}", "", ""]
-      :options(count, exercise_price) => ["options", "{count}", "{exercise_price}", ""]
-      :bond(count, face_value) => ["bond", "{count}", "", "{face_value}"]
+      :shares(count) => ["shares", "{count}", "", "", "", ""]
+      :options(count, exercise_price) => ["options", "{count}", "{exercise_price}", "", "", ""]
+      :bond(count, face_value) => ["bond", "{count}", "", "{face_value}", "", ""]
+      :preferred(count, preference) => {
+        ["preferred", "{count}", "", "", "{preference.amount}", "{preference.rank}"]
+      }
     }
 
     writer.write_row([holding.holder] + terms)
   }
 
-  expect CapTable.read(header + writer.take_text()).holdings == holdings
+  expect CapTable.read(full_header + writer.take_text()).holdings == holdings
 }
 
 test "an exercise price with too many places is refused" {
@@ -209,4 +213,45 @@ test "no layout changes what's read, or hides the line of a mistake" (layouts: [
   // A row that has anything in it is never taken for a blank one.
   bad = text + layouts[3].write(["", "", "bond", "9", "", "10", ""])
   expect refusal_of(bad) == "the holder is blank, on line {bad.count("\n")}"
+}
+
+// The same as `refusal`, for a table that has every column.
+fn full_refusal(row: Str) -> Text { refusal_of("{full_header}Ann,shares,1,,,,\n{row}\n") }
+
+test "preferred shares need a preference and a rank, and take no other terms" {
+  expect full_refusal("Bo,preferred,1,,,0,1") == "accepted"
+  expect full_refusal("Bo,preferred,1,,,,1") == "preferred shares need a preference, on line 3"
+  expect full_refusal("Bo,preferred,1,,,5,") == "preferred shares need a rank, on line 3"
+  expect full_refusal("Bo,preferred,1,0,,5,1") == "only options take an exercise_price, on line 3"
+  expect full_refusal("Bo,preferred,1,,0,5,1") == "only a bond takes a face_value, on line 3"
+}
+
+test "the other kinds take no preference or rank" {
+  row = each("Bo,shares,1,,", "Bo,options,1,2,", "Bo,bond,1,,2")
+  expect full_refusal("{row},0,") == "only preferred shares take a preference, on line 3"
+  expect full_refusal("{row},,1") == "only preferred shares take a rank, on line 3"
+}
+
+test "a preference is an amount, and a rank is a whole number from 1 up" {
+  expect full_refusal("Bo,preferred,1,,,-1,1") == "preference: can't be negative, on line 3"
+  expect full_refusal("Bo,preferred,1,,,1.001,1")
+    == "preference: must be a number with at most 2 decimal places, on line 3"
+  expect full_refusal("Bo,preferred,1,,,5,{each(0, -1)}") == "rank: must be at least 1, on line 3"
+  expect full_refusal("Bo,preferred,1,,,5,{each("1.5", "A", "9223372036854775808")}")
+    == "rank: must be a whole number, on line 3"
+}
+
+test "a column for preferred shares that's left out counts as empty" {
+  expect refusal("Bo,preferred,1,,") == "preferred shares need a preference, on line 3"
+  expect refusal_of("{header.trim()},preference\nAnn,shares,300,,,\nFund,preferred,100,,,500\n")
+    == "preferred shares need a rank, on line 3"
+}
+
+test "no other column can be left out" {
+  expect refusal_of("holder,kind,shares,exercise_price\nAnn,shares,1,\n")
+    == "face_value: there's no column with this name, on line 2"
+}
+
+test "preferred shares don't stand in for ordinary ones" {
+  expect CapTable.read("{full_header}Bo,preferred,1,,,5,1\n") fails NoShares {}
 }

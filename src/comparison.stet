@@ -9,9 +9,10 @@ import ./holders {
 }
 import ./old_method { ThreePasses }
 import ./price { Price }
+import ./ranks { Shortfall, part_due, shortfall_of }
 import ./securities { Amount, Security }
 import ./settlement { Settlement, is_rounded_in_full, is_rounded_short }
-import ./solver { total_owed, worth }
+import ./solver { worth }
 
 pub type Comparison {
   pub readonly offer: Amount,
@@ -37,14 +38,16 @@ spec fn is_furthest_off(named: Account?, accounts: [Account], sign: Int) -> Bool
 }
 
 // True if these lines are paid, in all, within a cent of what they're worth at `price`, or of their
-// part of an offer that's less than the bonds' `debt`.
-spec fn is_paid_its_due(lines: [Line], price: Price, offer: Int, debt: Int) -> Bool {
-  if offer >= debt {
-    exact = lines.sum(line => worth(line.security, price))
-    is_within_a_cent(due_in(lines), exact, 10_000 * price.shares.value())
-  } else {
-    exact = lines.sum(line => line.security.owed().units * offer)
-    is_within_a_cent(due_in(lines), exact, debt)
+// part of an offer that runs out.
+spec fn is_paid_its_due(lines: [Line], price: Price, shortfall: Shortfall?) -> Bool {
+  match shortfall {
+    none => {
+      exact = lines.sum(line => worth(line.security, price))
+      is_within_a_cent(due_in(lines), exact, 10_000 * price.shares.value())
+    }
+    some(short) => {
+      is_within_a_cent(due_in(lines), lines.sum(line => part_due(line.security, short)), short.owed)
+    }
   }
 }
 
@@ -100,12 +103,7 @@ pub fn compare(table: CapTable, offer: Amount) -> Comparison {
   // No holder gains or loses a cent by rounding, however many rows they have.
   claim if succeeds {
     every account in result.accounts {
-      is_paid_its_due(
-        account.lines,
-        result.exact_price,
-        offer.units,
-        total_owed(table.securities()),
-      )
+      is_paid_its_due(account.lines, result.exact_price, shortfall_of(table.securities(), offer))
     }
   }
 
@@ -131,9 +129,16 @@ pub fn compare(table: CapTable, offer: Amount) -> Comparison {
   estimate = old_method.estimate(securities, offer)
   accounts = accounts_of(holders, table.holdings, exact.payments, estimate.payments)
   prove every at, account in accounts {
-    is_paid_its_due(account.lines, exact.price, offer.units, total_owed(securities))
+    is_paid_its_due(account.lines, exact.price, shortfall_of(securities, offer))
   } by {
-    holder_is_paid(account.lines, holders[at], securities, holders, exact, offer)
+    holder_is_paid(
+      account.lines,
+      holders[at],
+      securities,
+      holders,
+      exact,
+      shortfall_of(securities, offer),
+    )
   }
 
   Comparison { offer, exact_price: exact.price, old_price: estimate.price, accounts }

@@ -1,5 +1,5 @@
 import decimal
-import ./securities { Money }
+import ./securities { Money, Preference }
 
 fn paid(securities: [Security], offer: Amount) -> Text {
   estimate(securities, offer).payments
@@ -14,6 +14,11 @@ test "every kind of security and outcome crosses" {
   expect paid([:shares(1000), :bond(250, 5_000), :bond(1, 1_000.25)], 51_000.25)
     == "sold 40000.00, converted 10000.00, repaid 1000.25"
   expect estimate([:shares(1000), :options(3000, 10)], 20_000).price == 8.0
+}
+
+test "preferred shares cross as that many ordinary shares" {
+  preference = Preference { amount: 500, rank: 1 }
+  expect paid([:shares(300), :preferred(100, preference)], 1_100) == "sold 825.00, sold 275.00"
 }
 
 test "an exception in Python is a failure" {

@@ -3,7 +3,7 @@ import decimal
 import unicode
 import ./comparison { Comparison }
 import ./holders { Account }
-import ./securities { Security }
+import ./securities { Preference, Security }
 
 fn money(cents: i128) -> Text { decimal.text(cents, 2).with_commas() }
 
@@ -11,6 +11,10 @@ fn verdict(excess: i128) -> Text {
   if excess > 0 { return "{money(excess)} too much" }
   if excess < 0 { return "{money(-excess)} too little" }
   "none"
+}
+
+fn describe_preference(preference: Preference) -> Text {
+  "preference of {money(preference.amount.units)} (rank {preference.rank})"
 }
 
 fn describe(security: Security) -> Text {
@@ -22,6 +26,9 @@ fn describe(security: Security) -> Text {
     }
     :bond(count, face_value) => {
       "bond of {money(face_value.units)} or {count.with_noun("share", "shares")}"
+    }
+    :preferred(count, preference) => {
+      "{describe_preference(preference)} or {count.with_noun("share", "shares")}"
     }
   }
 }

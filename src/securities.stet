@@ -9,18 +9,44 @@ pub type ExercisePrice = PerShare where it >= 0, "can't be negative"
 
 pub type ShareCount = Int where it >= 1, "must be at least 1"
 
+// Lower ranks are paid first.
+pub type Rank = Int where it >= 1, "must be at least 1"
+
+// The amount is for a whole row, and not for each share.
+pub data Preference { amount: Amount, rank: Rank }
+
 pub type Security =
   | shares(count: ShareCount)
   | options(count: ShareCount, exercise_price: ExercisePrice)
   | bond(converts_into: ShareCount, face_value: Amount)
+  | preferred(converts_into: ShareCount, preference: Preference)
 
-// What a holder is owed whatever the price is, which is nothing except for a bond.
+// What a holder is owed whatever the price is: a face value, a preference or nothing.
 pub fn Security.owed(self) -> Amount {
-  claim result == if self is :bond(_, owed) { owed } else { 0 }
+  claim match self {
+    :shares(_) | :options(_, _) => result == 0
+    :bond(_, face_value) => result == face_value
+    :preferred(_, preference) => result == preference.amount
+  }
 
   match self {
     :shares(_) | :options(_, _) => 0
     :bond(_, face_value) => face_value
+    :preferred(_, preference) => preference.amount
+  }
+}
+
+// When what's `owed` is paid. Bonds come ahead of every preference, so they count as rank 0. So do
+// ordinary shares and options, which are owed nothing.
+pub fn Security.rank(self) -> Int {
+  claim match self {
+    :shares(_) | :options(_, _) | :bond(_, _) => result == 0
+    :preferred(_, preference) => result == preference.rank
+  }
+
+  match self {
+    :shares(_) | :options(_, _) | :bond(_, _) => 0
+    :preferred(_, preference) => preference.rank
   }
 }
 
@@ -31,6 +57,8 @@ pub table Outcome | label: Str {
   converted       | "converted"
   repaid          | "repaid"
   part_repaid     | "part repaid"
+  preference      | "preference"
+  part_preference | "part preference"
 }
 
 // A payment has one outcome, so no bond can be both repaid and converted.

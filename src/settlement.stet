@@ -5,13 +5,14 @@ import big { Integer }
 import ./cents { apportion_by_holder, is_rounded_by_holder, is_within_a_cent, total_of }
 import ./partition { is_partition }
 import ./price { Price, micros_per_cent }
+import ./ranks { Shortfall, is_shortfall, owed_through, part_due, shortfall_of }
 import ./securities { Amount, Money, Outcome, Payment, Security }
-import ./solver { owed_to, exact_price, threshold_of, total_owed, worth }
+import ./solver { exact_price, threshold_of, total_owed, worth }
 
 // There's a payment for each security, in the same order.
 pub data Settlement { price: Price, payments: List<Payment> }
 
-// The terms of each security, when the offer covers the bonds.
+// The terms of each security, when the offer covers the bonds and every preference.
 pub spec fn is_paid_in_full(security: Security, payment: Payment, price: Price) -> Bool {
   micros = price.micros.value()
   scale = price.shares.value()
@@ -34,22 +35,45 @@ pub spec fn is_paid_in_full(security: Security, payment: Payment, price: Price) 
         payment.outcome is :repaid and paid == face_value.units
       }
     }
-  }
-}
-
-// The terms of each security, when the offer is less than the bonds' `debt`. Both are in cents.
-pub spec fn is_paid_short(security: Security, payment: Payment, offer: Int, debt: Int) -> Bool {
-  paid = payment.amount.units
-  match security {
-    :shares(_) => payment.outcome is :sold and paid == 0
-    :options(_, _) => payment.outcome is :lapsed and paid == 0
-    :bond(_, face_value) => {
-      payment.outcome is :part_repaid and is_within_a_cent(paid, face_value.units * offer, debt)
+    :preferred(count, preference) => {
+      if count * micros > preference.amount.units * cent {
+        payment.outcome is :converted and is_within_a_cent(paid, count * micros, cent)
+      } else {
+        payment.outcome is :preference and paid == preference.amount.units
+      }
     }
   }
 }
 
-// True if the spare cents went to the right holders and rows, when the offer covers the bonds.
+// The terms of each security, when an offer of this many cents doesn't cover all that.
+pub spec fn is_paid_short(
+  security: Security,
+  payment: Payment,
+  securities: [Security],
+  offer: Int,
+) -> Bool {
+  paid = payment.amount.units
+  owed = security.owed().units
+  earlier = owed_through(securities, security.rank() - 1)
+  with_own_rank = owed_through(securities, security.rank())
+  is_short = offer < with_own_rank
+  is_right_amount = if not is_short {
+    paid == owed
+  } else if offer <= earlier {
+    paid == 0
+  } else {
+    is_within_a_cent(paid, owed * (offer - earlier), with_own_rank - earlier)
+  }
+
+  is_right_amount and match security {
+    :shares(_) => payment.outcome is :sold and paid == 0
+    :options(_, _) => payment.outcome is :lapsed and paid == 0
+    :bond(_, _) => payment.outcome == if is_short { :part_repaid } else { :repaid }
+    :preferred(_, _) => payment.outcome == if is_short { :part_preference } else { :preference }
+  }
+}
+
+// True if the spare cents went to the right holders and rows, when the offer covers all that.
 pub spec fn is_rounded_in_full(
   securities: [Security],
   holders: [List<Int>],
@@ -71,15 +95,14 @@ pub spec fn is_rounded_short(
   securities: [Security],
   holders: [List<Int>],
   payments: [Payment],
-  offer: Int,
+  shortfall: Shortfall,
 ) -> Bool {
-  debt = total_owed(securities)
   payments.size == securities.size
     and is_rounded_by_holder(
       range_list(0, payments.size)
-        .map(i => payments[i].amount.units * debt - securities[i].owed().units * offer),
+        .map(i => payments[i].amount.units * shortfall.owed - part_due(securities[i], shortfall)),
       holders,
-      debt,
+      shortfall.owed,
     )
 }
 
@@ -101,32 +124,29 @@ pub fn settle(securities: [Security], holders: [List<Int>], offer: Amount) -> Se
       }
   } else {
     result.price.micros.value() == 0 and every i, security in securities {
-      is_paid_short(security, result.payments[i], offer.units, total_owed(securities))
+      is_paid_short(security, result.payments[i], securities, offer.units)
     }
   }
 
-  claim if offer.units >= total_owed(securities) {
-    is_rounded_in_full(securities, holders, result.payments, result.price)
-  } else {
-    is_rounded_short(securities, holders, result.payments, offer.units)
+  claim match shortfall_of(securities, offer) {
+    none => is_rounded_in_full(securities, holders, result.payments, result.price)
+    some(shortfall) => is_rounded_short(securities, holders, result.payments, shortfall)
   }
 
-  // Nobody who ranks below the bonds is paid while a bondholder is out of pocket.
-  claim every i, bond in securities {
-    every j, other in securities {
-      if result.payments[i].amount < bond.owed() and other is not :bond(_, _) {
+  // Nobody is paid while a holder who ranks ahead of them is out of pocket.
+  claim every i, senior in securities {
+    every j, junior in securities {
+      if result.payments[i].amount < senior.owed()
+          and (junior is :shares(_) | :options(_, _) or junior.rank() > senior.rank()) {
         result.payments[j].amount == 0
       }
     }
   }
 
   price = exact_price(securities, offer)
-  debt = owed_to(securities)
-  is_short = debt.compare(Integer.from_int(offer.units)) > 0
-  payments = if is_short {
-    pay_short(securities, holders, offer, debt)
-  } else {
-    pay_in_full(securities, holders, offer, price)
+  payments = match shortfall_of(securities, offer) {
+    none => pay_in_full(securities, holders, offer, price)
+    some(shortfall) => pay_short(securities, holders, offer, shortfall)
   }
 
   Settlement { price, payments }
@@ -163,35 +183,37 @@ fn pay_in_full(
   payments
 }
 
-// The bonds rank equally, and take the whole offer by face value.
+// The ranks ahead of the shortfall are paid in full, and its own rank shares what's left.
 fn pay_short(
   securities: [Security],
   holders: [List<Int>],
   offer: Amount,
-  debt: Integer,
+  shortfall: Shortfall,
 ) -> List<Payment> {
   proved require is_partition(holders, securities.size)
-  proved require debt.value() == total_owed(securities) and offer.units < debt.value()
+  proved require is_shortfall(shortfall, securities, offer.units)
   claim result.size == securities.size
     and result.sum(payment => payment.amount.units) == offer.units
   claim every i, security in securities {
-    is_paid_short(security, result[i], offer.units, debt.value())
+    is_paid_short(security, result[i], securities, offer.units)
   }
 
-  claim is_rounded_short(securities, holders, result, offer.units)
+  claim is_rounded_short(securities, holders, result, shortfall)
 
-  dues = securities.map(security => Integer.from_int(security.owed().units).mul_int(offer.units))
-  proof sum_scaled(
-    securities,
-    offer.units,
-    security => security.owed().units,
-    security => security.owed().units * offer.units,
-  )
-  cents = apportion_by_holder(offer.units, dues, debt, holders)
+  dues = securities.map(security => due_when_short(security, shortfall))
+  cents = apportion_by_holder(offer.units, dues, Integer.from_i128(shortfall.owed), holders)
   List.filled_by(securities.size, i => Payment {
-    outcome: outcome_when_short(securities[i]),
+    outcome: outcome_when_short(securities[i], is_covered: securities[i].rank() < shortfall.rank),
     amount: Money.units(cents[i]),
   })
+}
+
+fn due_when_short(security: Security, shortfall: Shortfall) -> Integer {
+  claim result.value() == part_due(security, shortfall)
+
+  if security.rank() > shortfall.rank { return Integer.from_int(0) }
+  part = if security.rank() < shortfall.rank { shortfall.owed } else { shortfall.left }
+  Integer.from_i128(part).mul_int(security.owed().units)
 }
 
 // What a security is due at a price, in millionths times `price.shares`.
@@ -205,7 +227,7 @@ fn due_at(security: Security, price: Price) -> Integer {
   match security {
     :shares(_) => as_shares
     :options(_, _) => if takes_part { as_shares.sub(given_up) } else { Integer.from_int(0) }
-    :bond(_, _) => if takes_part { as_shares } else { given_up }
+    :bond(_, _) | :preferred(_, _) => if takes_part { as_shares } else { given_up }
   }
 }
 
@@ -217,11 +239,15 @@ fn outcome_at(security: Security, price: Price) -> Outcome {
     :shares(_) => :sold
     :options(_, _) => if takes_part { :exercised } else { :lapsed }
     :bond(_, _) => if takes_part { :converted } else { :repaid }
+    :preferred(_, _) => if takes_part { :converted } else { :preference }
   }
 }
 
-table outcome_when_short(security: Security) -> Outcome {
-  :shares(_)     => :sold
-  :options(_, _) => :lapsed
-  :bond(_, _)    => :part_repaid
+table outcome_when_short(security: Security, is_covered: Bool) -> Outcome {
+  :shares(_)       | _     => :sold
+  :options(_, _)   | _     => :lapsed
+  :bond(_, _)      | true  => :repaid
+  :bond(_, _)      | false => :part_repaid
+  :preferred(_, _) | true  => :preference
+  :preferred(_, _) | false => :part_preference
 }

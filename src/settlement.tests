@@ -1,4 +1,4 @@
-import ./securities { PerShare }
+import ./securities { PerShare, Preference, Rank, ShareCount }
 
 // Gives each security a holder of its own.
 fn settle_apart(securities: [Security], offer: Amount) -> Settlement {
@@ -34,6 +34,42 @@ test "bonds share an offer that doesn't cover them" {
 test "a bond whose part rounds up to its face value is still part repaid" {
   expect paid([:shares(1), :bond(1, 1), :bond(1, 1_000)], 1_000.99)
     == "sold 0.00, part repaid 1.00, part repaid 999.99"
+}
+
+fn preferred(count: ShareCount, amount: Amount, rank: Rank) -> Security {
+  :preferred(count, Preference { amount, rank })
+}
+
+test "preferred shares convert only if that pays more than their preference" {
+  securities = [Security.shares(300), preferred(100, 500, 1)]
+  expect paid(securities, 500) == "sold 0.00, preference 500.00"
+  expect paid(securities, 2_000) == "sold 1500.00, preference 500.00"
+  expect paid(securities, 2_000.04) == "sold 1500.03, converted 500.01"
+}
+
+test "bonds come first, and then each rank shares what's left by preference" {
+  securities = [preferred(1, 50, 9), preferred(1, 200, 2), preferred(99, 100, 2), :bond(1, 400)]
+  expect paid(securities, 399.99)
+    == "part preference 0.00, part preference 0.00, part preference 0.00, part repaid 399.99"
+  expect paid(securities, 400)
+    == "part preference 0.00, part preference 0.00, part preference 0.00, repaid 400.00"
+  expect paid(securities, 500)
+    == "part preference 0.00, part preference 66.67, part preference 33.33, repaid 400.00"
+  expect paid(securities, 749.99)
+    == "part preference 49.99, preference 200.00, preference 100.00, repaid 400.00"
+}
+
+test "a rank that's owed nothing is short just when an earlier one is" {
+  securities = [preferred(1, 10, 1), preferred(1, 0, 2), preferred(1, 10, 3)]
+  expect paid(securities, 9.99)
+    == "part preference 9.99, part preference 0.00, part preference 0.00"
+  expect paid(securities, 10) == "preference 10.00, preference 0.00, part preference 0.00"
+}
+
+test "a short rank's spare cents go by holder, and none goes to a rank that's covered" {
+  securities = [Security.bond(1, 1)] + List.filled(4, preferred(1, 1, 1))
+  payments = settle(securities, [[0, 1, 2], [3, 4]], 1.02).payments
+  expect payments.map(payment => payment.amount.units) == [100, 1, 0, 1, 0]
 }
 
 test "the largest numbers don't overflow" {

@@ -6,7 +6,7 @@ part proofs/solver
 
 import big { Integer }
 import ./price { Price, micros_per_cent }
-import ./securities { Amount, Security }
+import ./securities { Amount, Security, ShareCount }
 
 // What a security is worth at a price, in millionths, and times `price.shares` to keep it whole.
 // Only claims use this, and it knows nothing of thresholds.
@@ -17,12 +17,13 @@ pub spec fn worth(security: Security, price: Price) -> Int {
     :shares(count) => count * micros
     :options(count, exercise_price) => count * max(micros - exercise_price.units * scale, 0)
     :bond(count, face_value) => max(count * micros, face_value.units * 10_000 * scale)
+    :preferred(count, preference) => max(count * micros, preference.amount.units * 10_000 * scale)
   }
 }
 
 // In cents.
 pub spec fn total_owed(securities: [Security]) -> Int {
-  securities.sum(security => if security is :bond(_, face_value) { face_value.units } else { 0 })
+  securities.sum(security => security.owed().units)
 }
 
 // Its `micros` is what the holder gives up to take part, and its `shares` is what they get for
@@ -35,19 +36,22 @@ pub fn threshold_of(security: Security) -> Price {
     :options(count, exercise_price) => {
       Price(Integer.from_int(exercise_price.units).mul_int(count), Integer.from_int(count))
     }
-    :bond(count, face_value) => {
-      Price(Integer.from_int(face_value.units).mul_int(micros_per_cent), Integer.from_int(count))
-    }
+    :bond(count, face_value) => per_share(face_value, count)
+    :preferred(count, preference) => per_share(preference.amount, count)
   }
 }
 
-// The face value of all the bonds, in cents.
+fn per_share(amount: Amount, count: ShareCount) -> Price {
+  Price(Integer.from_int(amount.units).mul_int(micros_per_cent), Integer.from_int(count))
+}
+
+// All the face values and preferences, in cents.
 pub fn owed_to(securities: [Security]) -> Integer {
   claim result.value() == total_owed(securities)
 
-  var debt = Integer.from_int(0)
-  for security in securities { debt = debt.add_int(security.owed().units) }
-  debt
+  var owed = Integer.from_int(0)
+  for security in securities { owed = owed.add_int(security.owed().units) }
+  owed
 }
 
 pub fn exact_price(securities: [Security], offer: Amount) -> Price {
@@ -63,7 +67,7 @@ pub fn exact_price(securities: [Security], offer: Amount) -> Price {
   surplus = Integer.from_int(offer.units).sub(owed_to(securities)).mul_int(micros_per_cent)
   if surplus.sign() <= 0 {
     zero = Price.zero()
-    proof worth_at_zero(securities, zero)  // This covers an offer that's exactly the debt.
+    proof worth_at_zero(securities, zero)  // This covers an offer that's just what's owed.
     return zero
   }
 
@@ -77,7 +81,7 @@ pub fn exact_price(securities: [Security], offer: Amount) -> Price {
   proof permutation_sum(thresholds, unsorted, threshold => gain(threshold, price))
   proof worth_is_owed_and_gains(securities, unsorted, price)
 
-  // The surplus is what's left after the face values.
+  // The surplus is what's left after the face values and preferences.
   prove surplus.value() == (offer.units - total_owed(securities)) * 10_000
 
   // The gains use up just that much.

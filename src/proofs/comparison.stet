@@ -7,7 +7,7 @@ proof fn holder_is_paid(
   securities: [Security],
   holders: [List<Int>],
   exact: Settlement,
-  offer: Amount,
+  shortfall: Shortfall?,
 ) {
   require holders.has(rows), lines.size == rows.size, exact.payments.size == securities.size
   require every i, row in rows {
@@ -16,29 +16,27 @@ proof fn holder_is_paid(
       and lines[i].due == exact.payments[row]
   }
 
-  require if offer.units >= total_owed(securities) {
-    is_rounded_in_full(securities, holders, exact.payments, exact.price)
-  } else {
-    is_rounded_short(securities, holders, exact.payments, offer.units)
+  require match shortfall {
+    none => is_rounded_in_full(securities, holders, exact.payments, exact.price)
+    some(short) => is_rounded_short(securities, holders, exact.payments, short)
   }
 
-  claim is_paid_its_due(lines, exact.price, offer.units, total_owed(securities))
+  claim is_paid_its_due(lines, exact.price, shortfall)
 
   paid = exact.payments.map(payment => payment.amount.units)
   prove due_in(lines) == rows.sum(row => paid[row])
-  if offer.units >= total_owed(securities) {
+  if shortfall is some(short) {
+    due = securities.map(security => part_due(security, short))
+    gains = range_list(0, exact.payments.size)
+      .map(i => exact.payments[i].amount.units * short.owed - part_due(securities[i], short))
+    gains_add_up(rows, gains, paid, due, short.owed)
+    prove lines.sum(line => part_due(line.security, short)) == rows.sum(row => due[row])
+  } else {
     cent = 10_000 * exact.price.shares.value()
     due = securities.map(security => worth(security, exact.price))
     gains = range_list(0, exact.payments.size)
       .map(i => exact.payments[i].amount.units * cent - worth(securities[i], exact.price))
     gains_add_up(rows, gains, paid, due, cent)
     prove lines.sum(line => worth(line.security, exact.price)) == rows.sum(row => due[row])
-  } else {
-    cent = total_owed(securities)
-    due = securities.map(security => security.owed().units * offer.units)
-    gains = range_list(0, exact.payments.size)
-      .map(i => exact.payments[i].amount.units * cent - securities[i].owed().units * offer.units)
-    gains_add_up(rows, gains, paid, due, cent)
-    prove lines.sum(line => line.security.owed().units * offer.units) == rows.sum(row => due[row])
   }
 }

@@ -16,6 +16,13 @@ spec fn is_chosen(outcome: Outcome, security: Security, price: Price) -> Bool {
         outcome is :repaid
       }
     }
+    :preferred(count, preference) => {
+      if count * micros > preference.amount.units * 10_000 * scale {
+        outcome is :converted
+      } else {
+        outcome is :preference
+      }
+    }
   }
 }
 

@@ -8,10 +8,11 @@ spec fn is_threshold(threshold: Price, security: Security) -> Bool {
     :shares(count) => shares == count and micros == 0
     :options(count, exercise_price) => shares == count and micros == exercise_price.units * count
     :bond(count, face_value) => shares == count and micros == face_value.units * 10_000
+    :preferred(count, preference) => shares == count and micros == preference.amount.units * 10_000
   }
 }
 
-// What a security is worth beyond its face value, on the same scale as `worth`.
+// What a security is worth beyond what it's owed, on the same scale as `worth`.
 spec fn gain(threshold: Price, price: Price) -> Int {
   max(
     price.micros.value() * threshold.shares.value()
@@ -96,7 +97,9 @@ proof fn worth_rises(security: Security, high: Price, low: Price) {
       low_spread = max(low_micros - exercise_price.units * low_scale, 0)
       prove low_spread * high_scale <= high_spread * low_scale
     }
-    :bond(count, _) => mul_monotonic(low_micros * high_scale, high_micros * low_scale, count)
+    :bond(count, _) | :preferred(count, _) => {
+      mul_monotonic(low_micros * high_scale, high_micros * low_scale, count)
+    }
   }
 }
 

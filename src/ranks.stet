@@ -1,0 +1,48 @@
+// Finds where an offer runs out, if it's less than the face values and preferences together.
+import big { Integer }
+import ./securities { Amount, Security }
+import ./solver { owed_to, total_owed }
+
+// The first rank that's short, what's left of the offer for it, and what it's owed, in cents.
+pub data Shortfall { rank: Int, left: i128, owed: i128 }
+
+// What the bonds and the ranks up to this one are owed together, in cents.
+pub spec fn owed_through(securities: [Security], rank: Int) -> Int {
+  securities.sum(security => if security.rank() <= rank { security.owed().units } else { 0 })
+}
+
+pub spec fn is_shortfall(shortfall: Shortfall, securities: [Security], offer: Int) -> Bool {
+  earlier = owed_through(securities, shortfall.rank - 1)
+  shortfall.left == offer - earlier
+    and shortfall.owed == owed_through(securities, shortfall.rank) - earlier
+    and 0 <= shortfall.left < shortfall.owed
+}
+
+// What a security is due from an offer that runs out, in cents times `shortfall.owed`.
+pub spec fn part_due(security: Security, shortfall: Shortfall) -> Int {
+  if security.rank() < shortfall.rank { return security.owed().units * shortfall.owed }
+  if security.rank() == shortfall.rank { security.owed().units * shortfall.left } else { 0 }
+}
+
+fn owed_up_to(securities: [Security], rank: Int) -> i128 {
+  claim result == owed_through(securities, rank)
+
+  securities.sum(security => if security.rank() <= rank { i128(security.owed().units) } else { 0 })
+}
+
+pub fn shortfall_of(securities: [Security], offer: Amount) -> Shortfall? {
+  claim (result is none) == (offer.units >= total_owed(securities))
+  claim if result is some(shortfall) { is_shortfall(shortfall, securities, offer.units) }
+
+  if owed_to(securities).compare(Integer.from_int(offer.units)) <= 0 { return none }
+
+  // Every row could have a rank of its own, so this bisects, and doesn't try each in turn.
+  var low = 0, high = securities.map(security => security.rank()).max() else 0
+  while low < high {
+    middle = low + (high - low) / 2
+    if offer.units < owed_up_to(securities, middle) { high = middle } else { low = middle + 1 }
+  }
+
+  earlier = owed_up_to(securities, low - 1)
+  Shortfall { rank: low, left: offer.units - earlier, owed: owed_up_to(securities, low) - earlier }
+}
