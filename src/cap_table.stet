@@ -23,10 +23,10 @@ pub table Mistake      | message: Str {
   terms_of_bond        | "a bond needs a face_value, and takes no exercise_price"
   stray_exercise_price | "only options take an exercise_price"
   stray_face_value     | "only a bond takes a face_value"
-  no_preference        | "preferred shares need a preference"
-  no_rank              | "preferred shares need a rank"
-  stray_preference     | "only preferred shares take a preference"
-  stray_rank           | "only preferred shares take a rank"
+  no_preference        | "preferred and participating rows need a preference"
+  no_rank              | "preferred and participating rows need a rank"
+  stray_preference     | "only preferred and participating rows take a preference"
+  stray_rank           | "only preferred and participating rows take a rank"
 }
 
 pub data BadRow { line: Size, mistake: Mistake }
@@ -41,7 +41,7 @@ pub NoShares is Shown {
   fn text(self) -> Text { "no row has the kind shares, so there's no share to price" }
 }
 
-type Kind = shares | options | bond | preferred
+type Kind = shares | options | bond | preferred | participating
 
 data Row {
   holder: Text,
@@ -62,7 +62,7 @@ fn Row.checked_preference(self) -> Preference {
 }
 
 fn Row.security(self) -> Security {
-  if @kind is not :preferred {
+  if @kind is not :preferred | :participating {
     if @preference is not none { fail Mistake.stray_preference }
     if @rank is not none { fail Mistake.stray_rank }
   }
@@ -72,11 +72,12 @@ fn Row.security(self) -> Security {
     (:options, some(exercise_price), none) => :options(@shares, exercise_price)
     (:bond, none, some(face_value)) => :bond(@shares, face_value)
     (:preferred, none, none) => :preferred(@shares, @checked_preference())
+    (:participating, none, none) => :participating(@shares, @checked_preference())
     (:shares, _, _) => fail Mistake.terms_of_shares
     (:options, _, _) => fail Mistake.terms_of_options
     (:bond, _, _) => fail Mistake.terms_of_bond
-    (:preferred, some(_), _) => fail Mistake.stray_exercise_price
-    (:preferred, none, some(_)) => fail Mistake.stray_face_value
+    (:preferred | :participating, some(_), _) => fail Mistake.stray_exercise_price
+    (:preferred | :participating, none, some(_)) => fail Mistake.stray_face_value
   }
 }
 

@@ -50,7 +50,7 @@ test "zeros after the last decimal place are allowed" {
 
 test "an unknown kind or a short row is refused" {
   expect refusal("Bo,warrant,1,,")
-    == "kind: must be one of the allowed values (shares, options, bond, preferred), on line 3"
+    == "kind: must be one of the allowed values (shares, options, bond, preferred, participating), on line 3"
   expect refusal("Bo,shares,1")
     == "a row has a different number of cells than the header, on line 3"
 }
@@ -161,6 +161,9 @@ test "any holdings that are written out are read back" (
       :preferred(count, preference) => {
         ["preferred", "{count}", "", "", "{preference.amount}", "{preference.rank}"]
       }
+      :participating(count, preference) => {
+        ["participating", "{count}", "", "", "{preference.amount}", "{preference.rank}"]
+      }
     }
 
     writer.write_row([holding.holder] + terms)
@@ -219,17 +222,20 @@ test "no layout changes what's read, or hides the line of a mistake" (layouts: [
 fn full_refusal(row: Str) -> Text { refusal_of("{full_header}Ann,shares,1,,,,\n{row}\n") }
 
 test "preferred shares need a preference and a rank, and take no other terms" {
-  expect full_refusal("Bo,preferred,1,,,0,1") == "accepted"
-  expect full_refusal("Bo,preferred,1,,,,1") == "preferred shares need a preference, on line 3"
-  expect full_refusal("Bo,preferred,1,,,5,") == "preferred shares need a rank, on line 3"
-  expect full_refusal("Bo,preferred,1,0,,5,1") == "only options take an exercise_price, on line 3"
-  expect full_refusal("Bo,preferred,1,,0,5,1") == "only a bond takes a face_value, on line 3"
+  row = "Bo,{each("preferred", "participating")},1"
+  expect full_refusal("{row},,,0,1") == "accepted"
+  expect full_refusal("{row},,,,1")
+    == "preferred and participating rows need a preference, on line 3"
+  expect full_refusal("{row},,,5,") == "preferred and participating rows need a rank, on line 3"
+  expect full_refusal("{row},0,,5,1") == "only options take an exercise_price, on line 3"
+  expect full_refusal("{row},,0,5,1") == "only a bond takes a face_value, on line 3"
 }
 
 test "the other kinds take no preference or rank" {
   row = each("Bo,shares,1,,", "Bo,options,1,2,", "Bo,bond,1,,2")
-  expect full_refusal("{row},0,") == "only preferred shares take a preference, on line 3"
-  expect full_refusal("{row},,1") == "only preferred shares take a rank, on line 3"
+  expect full_refusal("{row},0,")
+    == "only preferred and participating rows take a preference, on line 3"
+  expect full_refusal("{row},,1") == "only preferred and participating rows take a rank, on line 3"
 }
 
 test "a preference is an amount, and a rank is a whole number from 1 up" {
@@ -242,9 +248,10 @@ test "a preference is an amount, and a rank is a whole number from 1 up" {
 }
 
 test "a column for preferred shares that's left out counts as empty" {
-  expect refusal("Bo,preferred,1,,") == "preferred shares need a preference, on line 3"
+  expect refusal("Bo,preferred,1,,")
+    == "preferred and participating rows need a preference, on line 3"
   expect refusal_of("{header.trim()},preference\nAnn,shares,300,,,\nFund,preferred,100,,,500\n")
-    == "preferred shares need a rank, on line 3"
+    == "preferred and participating rows need a rank, on line 3"
 }
 
 test "no other column can be left out" {
@@ -253,5 +260,7 @@ test "no other column can be left out" {
 }
 
 test "preferred shares don't stand in for ordinary ones" {
-  expect CapTable.read("{full_header}Bo,preferred,1,,,5,1\n") fails NoShares {}
+  expect CapTable.read(
+    "{full_header}Bo,{each("preferred", "participating")},1,,,5,1\n"
+  ) fails NoShares {}
 }

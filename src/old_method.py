@@ -14,7 +14,7 @@ def to_holding(security):
             return {"kind": "options", "shares": count, "exercise_price": float(exercise_price)}
         case Security.bond(converts_into, face_value):
             return {"kind": "bond", "shares": converts_into, "face_value": float(face_value)}
-        case Security.preferred(converts_into, _):
+        case Security.preferred(converts_into, _) | Security.participating(converts_into, _):
             # The old function knows nothing of preferences, and the comparison shows what that costs.
             return {"kind": "shares", "shares": converts_into}
 

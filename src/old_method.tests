@@ -18,7 +18,8 @@ test "every kind of security and outcome crosses" {
 
 test "preferred shares cross as that many ordinary shares" {
   preference = Preference { amount: 500, rank: 1 }
-  expect paid([:shares(300), :preferred(100, preference)], 1_100) == "sold 825.00, sold 275.00"
+  fund = each(Security.preferred(100, preference), Security.participating(100, preference))
+  expect paid([:shares(300), fund], 1_100) == "sold 825.00, sold 275.00"
 }
 
 test "an exception in Python is a failure" {

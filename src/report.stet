@@ -13,23 +13,22 @@ fn verdict(excess: i128) -> Text {
   "none"
 }
 
+fn shares(count: Int) -> Text { count.with_noun("share", "shares") }
+
 fn describe_preference(preference: Preference) -> Text {
   "preference of {money(preference.amount.units)} (rank {preference.rank})"
 }
 
 fn describe(security: Security) -> Text {
   match security {
-    :shares(count) => count.with_noun("share", "shares")
+    :shares(count) => shares(count)
     :options(count, exercise_price) => {
       price = exercise_price.text().with_commas().without_trailing_zeros()
       "{count.with_noun("option", "options")} at {price}"
     }
-    :bond(count, face_value) => {
-      "bond of {money(face_value.units)} or {count.with_noun("share", "shares")}"
-    }
-    :preferred(count, preference) => {
-      "{describe_preference(preference)} or {count.with_noun("share", "shares")}"
-    }
+    :bond(count, face_value) => "bond of {money(face_value.units)} or {shares(count)}"
+    :preferred(count, preference) => "{describe_preference(preference)} or {shares(count)}"
+    :participating(count, preference) => "{describe_preference(preference)} and {shares(count)}"
   }
 }
 

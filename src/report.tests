@@ -42,4 +42,6 @@ test "the summary has a row for each offer" {
 test "a holding of preferred shares shows its terms" {
   preference = Preference { amount: 1_500, rank: 1_000 }
   expect describe(:preferred(1, preference)) == "preference of 1,500.00 (rank 1000) or 1 share"
+  expect describe(:participating(2_000, preference))
+    == "preference of 1,500.00 (rank 1000) and 2,000 shares"
 }

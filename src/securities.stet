@@ -20,19 +20,20 @@ pub type Security =
   | options(count: ShareCount, exercise_price: ExercisePrice)
   | bond(converts_into: ShareCount, face_value: Amount)
   | preferred(converts_into: ShareCount, preference: Preference)
+  | participating(converts_into: ShareCount, preference: Preference)
 
 // What a holder is owed whatever the price is: a face value, a preference or nothing.
 pub fn Security.owed(self) -> Amount {
   claim match self {
     :shares(_) | :options(_, _) => result == 0
     :bond(_, face_value) => result == face_value
-    :preferred(_, preference) => result == preference.amount
+    :preferred(_, preference) | :participating(_, preference) => result == preference.amount
   }
 
   match self {
     :shares(_) | :options(_, _) => 0
     :bond(_, face_value) => face_value
-    :preferred(_, preference) => preference.amount
+    :preferred(_, preference) | :participating(_, preference) => preference.amount
   }
 }
 
@@ -41,12 +42,12 @@ pub fn Security.owed(self) -> Amount {
 pub fn Security.rank(self) -> Int {
   claim match self {
     :shares(_) | :options(_, _) | :bond(_, _) => result == 0
-    :preferred(_, preference) => result == preference.rank
+    :preferred(_, preference) | :participating(_, preference) => result == preference.rank
   }
 
   match self {
     :shares(_) | :options(_, _) | :bond(_, _) => 0
-    :preferred(_, preference) => preference.rank
+    :preferred(_, preference) | :participating(_, preference) => preference.rank
   }
 }
 
@@ -59,6 +60,7 @@ pub table Outcome | label: Str {
   part_repaid     | "part repaid"
   preference      | "preference"
   part_preference | "part preference"
+  participated    | "participated"
 }
 
 // A payment has one outcome, so no bond can be both repaid and converted.

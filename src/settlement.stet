@@ -42,6 +42,10 @@ pub spec fn is_paid_in_full(security: Security, payment: Payment, price: Price) 
         payment.outcome is :preference and paid == preference.amount.units
       }
     }
+    :participating(count, preference) => {
+      payment.outcome is :participated
+        and is_within_a_cent(paid, preference.amount.units * cent + count * micros, cent)
+    }
   }
 }
 
@@ -70,6 +74,9 @@ pub spec fn is_paid_short(
     :options(_, _) => payment.outcome is :lapsed and paid == 0
     :bond(_, _) => payment.outcome == if is_short { :part_repaid } else { :repaid }
     :preferred(_, _) => payment.outcome == if is_short { :part_preference } else { :preference }
+    :participating(_, _) => {
+      payment.outcome == if is_short { :part_preference } else { :participated }
+    }
   }
 }
 
@@ -228,7 +235,13 @@ fn due_at(security: Security, price: Price) -> Integer {
     :shares(_) => as_shares
     :options(_, _) => if takes_part { as_shares.sub(given_up) } else { Integer.from_int(0) }
     :bond(_, _) | :preferred(_, _) => if takes_part { as_shares } else { given_up }
+    :participating(_, preference) => as_shares.add(scaled(preference.amount, price))
   }
+}
+
+// An amount, on the same scale as `due_at`.
+fn scaled(amount: Amount, price: Price) -> Integer {
+  price.shares.mul_int(amount.units).mul_int(micros_per_cent)
 }
 
 fn outcome_at(security: Security, price: Price) -> Outcome {
@@ -240,14 +253,16 @@ fn outcome_at(security: Security, price: Price) -> Outcome {
     :options(_, _) => if takes_part { :exercised } else { :lapsed }
     :bond(_, _) => if takes_part { :converted } else { :repaid }
     :preferred(_, _) => if takes_part { :converted } else { :preference }
+    :participating(_, _) => :participated
   }
 }
 
 table outcome_when_short(security: Security, is_covered: Bool) -> Outcome {
-  :shares(_)       | _     => :sold
-  :options(_, _)   | _     => :lapsed
-  :bond(_, _)      | true  => :repaid
-  :bond(_, _)      | false => :part_repaid
-  :preferred(_, _) | true  => :preference
-  :preferred(_, _) | false => :part_preference
+  :shares(_)           | _     => :sold
+  :options(_, _)       | _     => :lapsed
+  :bond(_, _)          | true  => :repaid
+  :bond(_, _)          | false => :part_repaid
+  :preferred(_, _)     | true  => :preference
+  :participating(_, _) | true  => :participated
+  _                    | false => :part_preference
 }

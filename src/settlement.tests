@@ -47,6 +47,16 @@ test "preferred shares convert only if that pays more than their preference" {
   expect paid(securities, 2_000.04) == "sold 1500.03, converted 500.01"
 }
 
+test "participating shares are paid their preference and their share value" {
+  fund = Security.participating(100, Preference { amount: 500, rank: 1 })
+  securities = [Security.shares(300), fund, :options(100, 2)]
+  expect paid(securities, 499.99) == "sold 0.00, part preference 499.99, lapsed 0.00"
+  expect paid(securities, 500) == "sold 0.00, participated 500.00, lapsed 0.00"
+  expect paid(securities, 1_300) == "sold 600.00, participated 700.00, lapsed 0.00"
+  expect paid(securities, 2_300) == "sold 1200.00, participated 900.00, exercised 200.00"
+  expect paid([fund, preferred(1, 9, 2)], 501) == "participated 500.00, part preference 1.00"
+}
+
 test "bonds come first, and then each rank shares what's left by preference" {
   securities = [preferred(1, 50, 9), preferred(1, 200, 2), preferred(99, 100, 2), :bond(1, 400)]
   expect paid(securities, 399.99)

@@ -18,6 +18,7 @@ pub spec fn worth(security: Security, price: Price) -> Int {
     :options(count, exercise_price) => count * max(micros - exercise_price.units * scale, 0)
     :bond(count, face_value) => max(count * micros, face_value.units * 10_000 * scale)
     :preferred(count, preference) => max(count * micros, preference.amount.units * 10_000 * scale)
+    :participating(count, preference) => preference.amount.units * 10_000 * scale + count * micros
   }
 }
 
@@ -32,7 +33,7 @@ pub fn threshold_of(security: Security) -> Price {
   claim is_threshold(result, security)
 
   match security {
-    :shares(count) => Price(Integer.from_int(0), Integer.from_int(count))
+    :shares(count) | :participating(count, _) => per_share(0, count)
     :options(count, exercise_price) => {
       Price(Integer.from_int(exercise_price.units).mul_int(count), Integer.from_int(count))
     }

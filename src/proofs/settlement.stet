@@ -23,6 +23,7 @@ spec fn is_chosen(outcome: Outcome, security: Security, price: Price) -> Bool {
         outcome is :preference
       }
     }
+    :participating(_, _) => outcome is :participated
   }
 }
 
