@@ -4,7 +4,7 @@ import big { Integer }
 pub const micros_per_cent = 10_000
 
 // `micros` millionths of the currency's unit, spread over `shares` shares. It's never reduced,
-// since `pooled_with` needs to know how many shares there are.
+// since the solver and the report need to know how many shares there are.
 pub type Price { pub readonly micros: Integer, pub readonly shares: Integer }
   claim @micros.value() >= 0 and @shares.value() > 0
 
@@ -24,15 +24,6 @@ pub fn Price.is_above(self, other: Price) -> Bool {
   claim result == @exceeds(other)
 
   @micros.mul(other.shares).compare(other.micros.mul(@shares)) > 0
-}
-
-// Spreads the money of both over the shares of both, which gives a price between the two.
-pub fn Price.pooled_with(self, other: Price) -> Price {
-  claim result.micros.value() == @micros.value() + other.micros.value()
-  claim result.shares.value() == @shares.value() + other.shares.value()
-  claim if @exceeds(other) { result.exceeds(other) }
-
-  Price(@micros.add(other.micros), @shares.add(other.shares))
 }
 
 // To the nearest millionth, as in 16.666667.

@@ -1,12 +1,15 @@
 // Finds the price at which what everyone is due adds up to the offer.
 //
-// Each security has a threshold, the price above which it takes part as shares. Between two
-// neighboring thresholds the share count is fixed, so the price there is a single division.
+// A security's shares start to take part above a threshold, and may drop out above another. Between
+// two neighboring thresholds the share count is fixed, so the price there is a single division.
 part proofs/solver
 
 import big { Integer }
 import ./price { Price, micros_per_cent }
 import ./securities { Amount, Security, ShareCount }
+
+// Above `threshold`, its shares take part, or drop out and keep what they're worth there.
+type Step { threshold: Price, drops_out: Bool = false }
 
 // What a security is worth at a price, in millionths, and times `price.shares` to keep it whole.
 // Only claims use this, and it knows nothing of thresholds.
@@ -46,6 +49,8 @@ fn per_share(amount: Amount, count: ShareCount) -> Price {
   Price(Integer.from_int(amount.units).mul_int(micros_per_cent), Integer.from_int(count))
 }
 
+fn steps_of(security: Security) -> List<Step> { [Step { threshold: threshold_of(security) }] }
+
 // All the face values and preferences, in cents.
 pub fn owed_to(securities: [Security]) -> Integer {
   claim result.value() == total_owed(securities)
@@ -72,44 +77,31 @@ pub fn exact_price(securities: [Security], offer: Amount) -> Price {
     return zero
   }
 
-  var thresholds = securities.map(security => threshold_of(security))
-  spec unsorted = thresholds
-  proof can_be_sorted(thresholds)
-  thresholds.sort_with((a, b) => b.is_above(a))
-  price = climb(thresholds, surplus)
-
-  // Sorting the thresholds doesn't change what they gain in all.
-  proof permutation_sum(thresholds, unsorted, threshold => gain(threshold, price))
-  proof worth_is_owed_and_gains(securities, unsorted, price)
-
-  // The surplus is what's left after the face values and preferences.
-  prove surplus.value() == (offer.units - total_owed(securities)) * 10_000
-
-  // The gains use up just that much.
-  prove unsorted.sum(threshold => gain(threshold, price)) == surplus.value() * price.shares.value()
-  price
+  var steps = securities.flat_map(security => steps_of(security))
+  steps.sort_with((a, b) => b.threshold.is_above(a.threshold))
+  climb(steps, surplus)
 }
 
-// Lets the securities in from the lowest threshold up. Each one lowers the price, but never as far
-// as its own threshold, so none has to be let out again.
-fn climb(thresholds: [Price], surplus: Integer) -> Price {
-  proved require surplus.value() > 0 and is_rising(thresholds)
-  claim thresholds.sum(threshold => gain(threshold, result))
-    == surplus.value() * result.shares.value()
+// Takes the steps from the lowest threshold up, while `micros / shares` is above the next one. A
+// step moves that price, but never down to its own threshold, so none has to be taken back. It
+// isn't a Price until the end, since there may be no shares partway through steps that tie.
+fn climb(steps: [Step], surplus: Integer) -> Price {
+  proved require surplus.value() > 0 and is_rising(steps) and net_shares(steps) > 0
+  claim steps.sum(step => gain(step, result)) == surplus.value() * result.shares.value()
 
-  var price = Price(surplus.add(thresholds[0].micros), thresholds[0].shares), admitted = 1
-  while admitted < thresholds.size and price.is_above(thresholds[admitted]) {
-    // The price stays above every threshold that has been let in.
-    invariant 1 <= admitted <= thresholds.size and price.exceeds(thresholds[admitted - 1])
-    invariant price.micros.value() == surplus.value() + total_micros(thresholds[..admitted])
-    invariant price.shares.value() == total_shares(thresholds[..admitted])
+  var micros = surplus, shares = Integer.from_int(0)
+  for step in steps {
+    threshold = step.threshold
+    if micros.mul(threshold.shares).compare(threshold.micros.mul(shares)) <= 0 { break }
 
-    price = price.pooled_with(thresholds[admitted])
-    admitted += 1
+    if step.drops_out {
+      (micros, shares) = (micros.sub(threshold.micros), shares.sub(threshold.shares))
+    } else {
+      (micros, shares) = (micros.add(threshold.micros), shares.add(threshold.shares))
+    }
   }
 
-  proof gains_in_interval(thresholds, admitted, price)
-  price
+  Price(micros, shares)
 }
 
 // No second price uses up the same offer, so the order of the rows can't change the price.

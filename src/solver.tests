@@ -30,3 +30,22 @@ test "shares are worthless until the bonds are covered" {
   expect is_price(exact_price(securities, each(0, 4_999.99, 5_000)), 0)
   expect is_price(exact_price(securities, 5_000.01), 1, 100_000)
 }
+
+fn step_at(amount: Amount, count: ShareCount, drops_out: Bool = false) -> Step {
+  Step { threshold: per_share(amount, count), drops_out }
+}
+
+fn climbed(steps: [Step], surplus: Amount) -> Text {
+  climb(steps, per_share(surplus, 1).micros).exact_text()
+}
+
+test "shares that drop out keep what they're worth at their threshold, and leave the rest" {
+  steps = [step_at(0, 300), step_at(0, 100), step_at(1_000, 100, drops_out: true)]
+  expect climbed(steps, 4_000) == "4,000 / 400"
+  expect climbed(steps, 4_003) == "3,003 / 300"
+}
+
+test "there may be no shares left partway through steps that tie" {
+  steps = [step_at(0, 100), step_at(0, 100, drops_out: true), step_at(0, 300)]
+  expect climbed(steps, 600) == "600 / 300"
+}

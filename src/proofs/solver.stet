@@ -12,68 +12,54 @@ spec fn is_threshold(threshold: Price, security: Security) -> Bool {
   }
 }
 
-// What a security is worth beyond what it's owed, on the same scale as `worth`.
-spec fn gain(threshold: Price, price: Price) -> Int {
-  max(
-    price.micros.value() * threshold.shares.value()
-      - threshold.micros.value() * price.shares.value(),
-    0,
-  )
+spec fn direction(step: Step) -> Int {
+  if step.drops_out { -1 } else { 1 }
 }
 
-spec fn total_micros(prices: [Price]) -> Int { prices.sum(price => price.micros.value()) }
-spec fn total_shares(prices: [Price]) -> Int { prices.sum(price => price.shares.value()) }
+// What a step adds to a security's worth, on the same scale as `worth`.
+spec fn gain(step: Step, price: Price) -> Int {
+  excess = price.micros.value() * step.threshold.shares.value()
+    - step.threshold.micros.value() * price.shares.value()
+  if excess <= 0 { 0 } else if step.drops_out { -excess } else { excess }
+}
 
-spec fn is_rising(prices: [Price]) -> Bool {
-  every i in 0..prices.size {
-    every j in 0..i { not prices[j].exceeds(prices[i]) }
+spec fn net_micros(steps: [Step]) -> Int {
+  steps.sum(step => direction(step) * step.threshold.micros.value())
+}
+
+spec fn net_shares(steps: [Step]) -> Int {
+  steps.sum(step => direction(step) * step.threshold.shares.value())
+}
+
+spec fn is_rising(steps: [Step]) -> Bool {
+  every i in 0..steps.size {
+    every j in 0..i { not steps[j].threshold.exceeds(steps[i].threshold) }
   }
 }
 
-proof fn can_be_sorted(prices: [Price]) {
-  claim is_strict_weak_order(prices, (a, b) => b.exceeds(a))
+proof fn can_be_sorted(steps: [Step]) {
+  claim is_strict_weak_order(steps, (a, b) => b.threshold.exceeds(a.threshold))
 }
 
-proof fn gains_below(thresholds: [Price], price: Price) {
-  require every threshold in thresholds { price.exceeds(threshold) }
-  claim thresholds.sum(threshold => gain(threshold, price))
-    == price.micros.value() * total_shares(thresholds)
-      - total_micros(thresholds) * price.shares.value()
+proof fn gains_below(steps: [Step], price: Price) {
+  require every step in steps { price.exceeds(step.threshold) }
+  claim steps.sum(step => gain(step, price))
+    == price.micros.value() * net_shares(steps) - net_micros(steps) * price.shares.value()
 
-  if thresholds.size > 0 { gains_below(thresholds[..thresholds.size - 1], price) }
+  if steps.size > 0 { gains_below(steps[..steps.size - 1], price) }
 }
 
-// Between two neighboring thresholds, just the securities up to the lower one gain anything.
-proof fn gains_in_interval(thresholds: [Price], admitted: Int, price: Price) {
-  require is_rising(thresholds), 1 <= admitted <= thresholds.size
-  require price.exceeds(thresholds[admitted - 1])
-  require admitted == thresholds.size or not price.exceeds(thresholds[admitted])
-  claim thresholds.sum(threshold => gain(threshold, price))
-    == price.micros.value() * total_shares(thresholds[..admitted])
-      - total_micros(thresholds[..admitted]) * price.shares.value()
+// Between two neighboring thresholds, just the steps up to the lower one gain anything.
+proof fn gains_in_interval(steps: [Step], taken: Int, price: Price) {
+  require is_rising(steps), 1 <= taken <= steps.size
+  require price.exceeds(steps[taken - 1].threshold)
+  require taken == steps.size or not price.exceeds(steps[taken].threshold)
+  claim steps.sum(step => gain(step, price))
+    == price.micros.value() * net_shares(steps[..taken])
+      - net_micros(steps[..taken]) * price.shares.value()
 
-  gains_below(thresholds[..admitted], price)
-  sum_bounds(thresholds[admitted..], threshold => gain(threshold, price), 0, 0)
-}
-
-proof fn worth_is_owed_and_gain(security: Security, threshold: Price, price: Price) {
-  require is_threshold(threshold, security)
-  claim worth(security, price)
-    == security.owed().units * 10_000 * price.shares.value() + gain(threshold, price)
-}
-
-proof fn worth_is_owed_and_gains(securities: [Security], thresholds: [Price], price: Price) {
-  require thresholds.size == securities.size
-  require every i in 0..securities.size { is_threshold(thresholds[i], securities[i]) }
-  claim securities.sum(security => worth(security, price))
-    == total_owed(securities) * 10_000 * price.shares.value()
-      + thresholds.sum(threshold => gain(threshold, price))
-
-  if securities.size > 0 {
-    last = securities.size - 1
-    worth_is_owed_and_gains(securities[..last], thresholds[..last], price)
-    worth_is_owed_and_gain(securities[last], thresholds[last], price)
-  }
+  gains_below(steps[..taken], price)
+  sum_bounds(steps[taken..], step => gain(step, price), 0, 0)
 }
 
 proof fn worth_at_zero(securities: [Security], zero: Price) {
