@@ -1,7 +1,9 @@
 // Reads a cap table, the list of who holds what, from CSV.
 import csv
 import unicode
-import ./securities { Amount, ExercisePrice, Preference, Rank, Security, ShareCount }
+import ./securities {
+  Amount, CappedPreference, ExercisePrice, Preference, Rank, Security, ShareCount,
+}
 
 pub data Holding { holder: Text, security: Security }
 
@@ -27,6 +29,8 @@ pub table Mistake      | message: Str {
   no_rank              | "preferred and participating rows need a rank"
   stray_preference     | "only preferred and participating rows take a preference"
   stray_rank           | "only preferred and participating rows take a rank"
+  stray_cap            | "only participating rows take a cap"
+  low_cap              | "the cap can't be less than the preference"
 }
 
 pub data BadRow { line: Size, mistake: Mistake }
@@ -51,6 +55,7 @@ data Row {
   face_value: Amount?,
   preference: Amount?,
   rank: Rank?,
+  cap: Amount?,
 }
 
 Row is csv.Csv
@@ -61,18 +66,27 @@ fn Row.checked_preference(self) -> Preference {
   Preference { amount, rank }
 }
 
+fn Row.participating(self) -> Security {
+  preference = @checked_preference()
+  cap = @cap else return :participating(@shares, preference)
+  if cap < preference.amount { fail Mistake.low_cap }
+  :participating_to_cap(@shares, CappedPreference { preference, cap })
+}
+
 fn Row.security(self) -> Security {
   if @kind is not :preferred | :participating {
     if @preference is not none { fail Mistake.stray_preference }
     if @rank is not none { fail Mistake.stray_rank }
   }
 
+  if @kind is not :participating and @cap is not none { fail Mistake.stray_cap }
+
   match (@kind, @exercise_price, @face_value) {
     (:shares, none, none) => :shares(@shares)
     (:options, some(exercise_price), none) => :options(@shares, exercise_price)
     (:bond, none, some(face_value)) => :bond(@shares, face_value)
     (:preferred, none, none) => :preferred(@shares, @checked_preference())
-    (:participating, none, none) => :participating(@shares, @checked_preference())
+    (:participating, none, none) => @participating()
     (:shares, _, _) => fail Mistake.terms_of_shares
     (:options, _, _) => fail Mistake.terms_of_options
     (:bond, _, _) => fail Mistake.terms_of_bond
@@ -109,7 +123,7 @@ pub fn CapTable.read(text: Str) -> CapTable {
   var reader = csv.named_reader(tidy, ','), holdings = List<Holding>()
   reader.rename_columns(name => name.lower_ascii())
   while reader.next() {
-    row = reader.decode<Row>(csv.RecordOptions { allow_missing: ["preference", "rank"] })
+    row = reader.decode<Row>(csv.RecordOptions { allow_missing: ["preference", "rank", "cap"] })
     holding = row.holding() catch mistake { fail BadRow { line: reader.line, mistake } }
     holdings.push(holding)
   }

@@ -1,5 +1,5 @@
 const header = "holder,kind,shares,exercise_price,face_value\n"
-const full_header = "holder,kind,shares,exercise_price,face_value,preference,rank\n"
+const full_header = "holder,kind,shares,exercise_price,face_value,preference,rank,cap\n"
 
 fn refusal_of(text: Str) -> Text {
   _ = CapTable.read(text) catch e { return "{e}" }
@@ -155,14 +155,17 @@ test "any holdings that are written out are read back" (
   var writer = csv.Writer.for_programs(',')
   for holding in holdings {
     terms: List<Text> = match holding.security {
-      :shares(count) => ["shares", "{count}", "", "", "", ""]
-      :options(count, exercise_price) => ["options", "{count}", "{exercise_price}", "", "", ""]
-      :bond(count, face_value) => ["bond", "{count}", "", "{face_value}", "", ""]
+      :shares(count) => ["shares", "{count}", "", "", "", "", ""]
+      :options(count, exercise_price) => ["options", "{count}", "{exercise_price}", "", "", "", ""]
+      :bond(count, face_value) => ["bond", "{count}", "", "{face_value}", "", "", ""]
       :preferred(count, preference) => {
-        ["preferred", "{count}", "", "", "{preference.amount}", "{preference.rank}"]
+        ["preferred", "{count}", "", "", "{preference.amount}", "{preference.rank}", ""]
       }
       :participating(count, preference) => {
-        ["participating", "{count}", "", "", "{preference.amount}", "{preference.rank}"]
+        ["participating", "{count}", "", "", "{preference.amount}", "{preference.rank}", ""]
+      }
+      :participating_to_cap(count, CappedPreference { preference, cap }) => {
+        ["participating", "{count}", "", "", "{preference.amount}", "{preference.rank}", "{cap}"]
       }
     }
 
@@ -219,32 +222,44 @@ test "no layout changes what's read, or hides the line of a mistake" (layouts: [
 }
 
 // The same as `refusal`, for a table that has every column.
-fn full_refusal(row: Str) -> Text { refusal_of("{full_header}Ann,shares,1,,,,\n{row}\n") }
+fn full_refusal(row: Str) -> Text { refusal_of("{full_header}Ann,shares,1,,,,,\n{row}\n") }
 
 test "preferred shares need a preference and a rank, and take no other terms" {
   row = "Bo,{each("preferred", "participating")},1"
-  expect full_refusal("{row},,,0,1") == "accepted"
-  expect full_refusal("{row},,,,1")
+  expect full_refusal("{row},,,0,1,") == "accepted"
+  expect full_refusal("{row},,,,1,")
     == "preferred and participating rows need a preference, on line 3"
-  expect full_refusal("{row},,,5,") == "preferred and participating rows need a rank, on line 3"
-  expect full_refusal("{row},0,,5,1") == "only options take an exercise_price, on line 3"
-  expect full_refusal("{row},,0,5,1") == "only a bond takes a face_value, on line 3"
+  expect full_refusal("{row},,,5,,") == "preferred and participating rows need a rank, on line 3"
+  expect full_refusal("{row},0,,5,1,") == "only options take an exercise_price, on line 3"
+  expect full_refusal("{row},,0,5,1,") == "only a bond takes a face_value, on line 3"
 }
 
 test "the other kinds take no preference or rank" {
   row = each("Bo,shares,1,,", "Bo,options,1,2,", "Bo,bond,1,,2")
-  expect full_refusal("{row},0,")
+  expect full_refusal("{row},0,,")
     == "only preferred and participating rows take a preference, on line 3"
-  expect full_refusal("{row},,1") == "only preferred and participating rows take a rank, on line 3"
+  expect full_refusal("{row},,1,") == "only preferred and participating rows take a rank, on line 3"
 }
 
 test "a preference is an amount, and a rank is a whole number from 1 up" {
-  expect full_refusal("Bo,preferred,1,,,-1,1") == "preference: can't be negative, on line 3"
-  expect full_refusal("Bo,preferred,1,,,1.001,1")
+  expect full_refusal("Bo,preferred,1,,,-1,1,") == "preference: can't be negative, on line 3"
+  expect full_refusal("Bo,preferred,1,,,1.001,1,")
     == "preference: must be a number with at most 2 decimal places, on line 3"
-  expect full_refusal("Bo,preferred,1,,,5,{each(0, -1)}") == "rank: must be at least 1, on line 3"
-  expect full_refusal("Bo,preferred,1,,,5,{each("1.5", "A", "9223372036854775808")}")
+  expect full_refusal("Bo,preferred,1,,,5,{each(0, -1)},") == "rank: must be at least 1, on line 3"
+  expect full_refusal("Bo,preferred,1,,,5,{each("1.5", "A", "9223372036854775808")},")
     == "rank: must be a whole number, on line 3"
+}
+
+test "a cap is for participating rows alone, and is at least the preference" {
+  expect full_refusal("Bo,participating,1,,,500,1,500") == "accepted"
+  expect full_refusal("Bo,participating,1,,,500,1,{each("499.99", "0")}")
+    == "the cap can't be less than the preference, on line 3"
+  expect full_refusal("Bo,participating,1,,,0,1,-1") == "cap: can't be negative, on line 3"
+  expect full_refusal("Bo,participating,1,,,0,1,1.001")
+    == "cap: must be a number with at most 2 decimal places, on line 3"
+
+  row = each("Bo,shares,1,,,,", "Bo,options,1,2,,,", "Bo,bond,1,,2,,", "Bo,preferred,1,,,5,1")
+  expect full_refusal("{row},9") == "only participating rows take a cap, on line 3"
 }
 
 test "a column for preferred shares that's left out counts as empty" {
@@ -261,6 +276,6 @@ test "no other column can be left out" {
 
 test "preferred shares don't stand in for ordinary ones" {
   expect CapTable.read(
-    "{full_header}Bo,{each("preferred", "participating")},1,,,5,1\n"
+    "{full_header}Bo,{each("preferred", "participating")},1,,,5,1,\n"
   ) fails NoShares {}
 }

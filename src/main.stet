@@ -11,9 +11,10 @@ type Offers = List<Amount> where it.size > 0
 
 // Works out a takeover's exact price per share, and shows where the old three-pass function is off.
 data Options {
-  cap_table: cli.File,  // a CSV file of holder,kind,shares,exercise_price,face_value
-  offers: Offers,       // each total to be paid to all holders, such as 250000000 or 2.5e8
-  summary: Bool,        // print only the table with a line for each offer
+  // a CSV file of holder,kind,shares,exercise_price,face_value[,preference,rank,cap]
+  cap_table: cli.File,
+  offers: Offers,  // each total to be paid to all holders, such as 250000000 or 2.5e8
+  summary: Bool,   // print only the table with a line for each offer
 }
 
 Options is cli.Cli {

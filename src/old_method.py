@@ -14,9 +14,9 @@ def to_holding(security):
             return {"kind": "options", "shares": count, "exercise_price": float(exercise_price)}
         case Security.bond(converts_into, face_value):
             return {"kind": "bond", "shares": converts_into, "face_value": float(face_value)}
-        case Security.preferred(converts_into, _) | Security.participating(converts_into, _):
+        case Security.preferred(count, _) | Security.participating(count, _) | Security.participating_to_cap(count, _):
             # The old function knows nothing of preferences, and the comparison shows what that costs.
-            return {"kind": "shares", "shares": converts_into}
+            return {"kind": "shares", "shares": count}
 
 
 def to_cents(amount):

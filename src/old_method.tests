@@ -1,5 +1,5 @@
 import decimal
-import ./securities { Money, Preference }
+import ./securities { CappedPreference, Money, Preference }
 
 fn paid(securities: [Security], offer: Amount) -> Text {
   estimate(securities, offer).payments
@@ -18,7 +18,11 @@ test "every kind of security and outcome crosses" {
 
 test "preferred shares cross as that many ordinary shares" {
   preference = Preference { amount: 500, rank: 1 }
-  fund = each(Security.preferred(100, preference), Security.participating(100, preference))
+  fund = each(
+    Security.preferred(100, preference),
+    Security.participating(100, preference),
+    Security.participating_to_cap(100, CappedPreference { preference, cap: 600 }),
+  )
   expect paid([:shares(300), fund], 1_100) == "sold 825.00, sold 275.00"
 }
 

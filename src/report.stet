@@ -29,6 +29,9 @@ fn describe(security: Security) -> Text {
     :bond(count, face_value) => "bond of {money(face_value.units)} or {shares(count)}"
     :preferred(count, preference) => "{describe_preference(preference)} or {shares(count)}"
     :participating(count, preference) => "{describe_preference(preference)} and {shares(count)}"
+    :participating_to_cap(count, terms) => {
+      "{describe_preference(terms.preference)} and {shares(count)}, cap {money(terms.cap.units)}"
+    }
   }
 }
 

@@ -1,5 +1,5 @@
 import ./cap_table { CapTable }
-import ./securities { Amount }
+import ./securities { Amount, CappedPreference }
 
 const deal = """
   holder,kind,shares,exercise_price,face_value
@@ -44,4 +44,6 @@ test "a holding of preferred shares shows its terms" {
   expect describe(:preferred(1, preference)) == "preference of 1,500.00 (rank 1000) or 1 share"
   expect describe(:participating(2_000, preference))
     == "preference of 1,500.00 (rank 1000) and 2,000 shares"
+  expect describe(:participating_to_cap(2, CappedPreference { preference, cap: 4_500.5 }))
+    == "preference of 1,500.00 (rank 1000) and 2 shares, cap 4,500.50"
 }

@@ -15,12 +15,16 @@ pub type Rank = Int where it >= 1, "must be at least 1"
 // The amount is for a whole row, and not for each share.
 pub data Preference { amount: Amount, rank: Rank }
 
+// The cap includes the preference.
+pub data CappedPreference { preference: Preference, cap: Amount } where cap >= preference.amount
+
 pub type Security =
   | shares(count: ShareCount)
   | options(count: ShareCount, exercise_price: ExercisePrice)
   | bond(converts_into: ShareCount, face_value: Amount)
   | preferred(converts_into: ShareCount, preference: Preference)
   | participating(converts_into: ShareCount, preference: Preference)
+  | participating_to_cap(converts_into: ShareCount, terms: CappedPreference)
 
 // What a holder is owed whatever the price is: a face value, a preference or nothing.
 pub fn Security.owed(self) -> Amount {
@@ -28,12 +32,14 @@ pub fn Security.owed(self) -> Amount {
     :shares(_) | :options(_, _) => result == 0
     :bond(_, face_value) => result == face_value
     :preferred(_, preference) | :participating(_, preference) => result == preference.amount
+    :participating_to_cap(_, terms) => result == terms.preference.amount
   }
 
   match self {
     :shares(_) | :options(_, _) => 0
     :bond(_, face_value) => face_value
     :preferred(_, preference) | :participating(_, preference) => preference.amount
+    :participating_to_cap(_, terms) => terms.preference.amount
   }
 }
 
@@ -43,11 +49,13 @@ pub fn Security.rank(self) -> Int {
   claim match self {
     :shares(_) | :options(_, _) | :bond(_, _) => result == 0
     :preferred(_, preference) | :participating(_, preference) => result == preference.rank
+    :participating_to_cap(_, terms) => result == terms.preference.rank
   }
 
   match self {
     :shares(_) | :options(_, _) | :bond(_, _) => 0
     :preferred(_, preference) | :participating(_, preference) => preference.rank
+    :participating_to_cap(_, terms) => terms.preference.rank
   }
 }
 
@@ -61,6 +69,7 @@ pub table Outcome | label: Str {
   preference      | "preference"
   part_preference | "part preference"
   participated    | "participated"
+  capped          | "capped"
 }
 
 // A payment has one outcome, so no bond can be both repaid and converted.

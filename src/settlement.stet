@@ -7,7 +7,7 @@ import ./partition { is_partition }
 import ./price { Price, micros_per_cent }
 import ./ranks { Shortfall, is_shortfall, owed_through, part_due, shortfall_of }
 import ./securities { Amount, Money, Outcome, Payment, Security }
-import ./solver { exact_price, threshold_of, total_owed, worth }
+import ./solver { exact_price, price_at_cap, threshold_of, total_owed, worth }
 
 // There's a payment for each security, in the same order.
 pub data Settlement { price: Price, payments: List<Payment> }
@@ -46,6 +46,16 @@ pub spec fn is_paid_in_full(security: Security, payment: Payment, price: Price) 
       payment.outcome is :participated
         and is_within_a_cent(paid, preference.amount.units * cent + count * micros, cent)
     }
+    :participating_to_cap(count, terms) => {
+      uncapped = terms.preference.amount.units * cent + count * micros
+      if count * micros > terms.cap.units * cent {
+        payment.outcome is :converted and is_within_a_cent(paid, count * micros, cent)
+      } else if uncapped > terms.cap.units * cent {
+        payment.outcome is :capped and paid == terms.cap.units
+      } else {
+        payment.outcome is :participated and is_within_a_cent(paid, uncapped, cent)
+      }
+    }
   }
 }
 
@@ -74,7 +84,7 @@ pub spec fn is_paid_short(
     :options(_, _) => payment.outcome is :lapsed and paid == 0
     :bond(_, _) => payment.outcome == if is_short { :part_repaid } else { :repaid }
     :preferred(_, _) => payment.outcome == if is_short { :part_preference } else { :preference }
-    :participating(_, _) => {
+    :participating(_, _) | :participating_to_cap(_, _) => {
       payment.outcome == if is_short { :part_preference } else { :participated }
     }
   }
@@ -236,6 +246,11 @@ fn due_at(security: Security, price: Price) -> Integer {
     :options(_, _) => if takes_part { as_shares.sub(given_up) } else { Integer.from_int(0) }
     :bond(_, _) | :preferred(_, _) => if takes_part { as_shares } else { given_up }
     :participating(_, preference) => as_shares.add(scaled(preference.amount, price))
+    :participating_to_cap(count, terms) => {
+      if takes_part { return as_shares }
+      if price.is_above(price_at_cap(count, terms)) { return scaled(terms.cap, price) }
+      as_shares.add(scaled(terms.preference.amount, price))
+    }
   }
 }
 
@@ -254,15 +269,20 @@ fn outcome_at(security: Security, price: Price) -> Outcome {
     :bond(_, _) => if takes_part { :converted } else { :repaid }
     :preferred(_, _) => if takes_part { :converted } else { :preference }
     :participating(_, _) => :participated
+    :participating_to_cap(count, terms) => {
+      if takes_part { return :converted }
+      if price.is_above(price_at_cap(count, terms)) { :capped } else { :participated }
+    }
   }
 }
 
 table outcome_when_short(security: Security, is_covered: Bool) -> Outcome {
-  :shares(_)           | _     => :sold
-  :options(_, _)       | _     => :lapsed
-  :bond(_, _)          | true  => :repaid
-  :bond(_, _)          | false => :part_repaid
-  :preferred(_, _)     | true  => :preference
-  :participating(_, _) | true  => :participated
-  _                    | false => :part_preference
+  :shares(_)                  | _     => :sold
+  :options(_, _)              | _     => :lapsed
+  :bond(_, _)                 | true  => :repaid
+  :bond(_, _)                 | false => :part_repaid
+  :preferred(_, _)            | true  => :preference
+  :participating(_, _)        | true  => :participated
+  :participating_to_cap(_, _) | true  => :participated
+  _                           | false => :part_preference
 }

@@ -1,4 +1,4 @@
-import ./securities { PerShare, Preference, Rank, ShareCount }
+import ./securities { CappedPreference, PerShare, Preference, Rank, ShareCount }
 
 // Gives each security a holder of its own.
 fn settle_apart(securities: [Security], offer: Amount) -> Settlement {
@@ -55,6 +55,36 @@ test "participating shares are paid their preference and their share value" {
   expect paid(securities, 1_300) == "sold 600.00, participated 700.00, lapsed 0.00"
   expect paid(securities, 2_300) == "sold 1200.00, participated 900.00, exercised 200.00"
   expect paid([fund, preferred(1, 9, 2)], 501) == "participated 500.00, part preference 1.00"
+}
+
+fn capped(count: ShareCount, amount: Amount, cap: Amount) -> Security {
+  :participating_to_cap(count, CappedPreference { preference: Preference { amount, rank: 1 }, cap })
+}
+
+test "participating shares stop at their cap, and convert once their share value passes it" {
+  securities = [Security.shares(300), capped(100, 500, cap: 1_500)]
+  expect paid(securities, 499.99) == "sold 0.00, part preference 499.99"
+  expect paid(securities, 4_500) == "sold 3000.00, participated 1500.00"
+  expect paid(securities, 4_500.01) == "sold 3000.01, capped 1500.00"
+  expect paid(securities, 6_000) == "sold 4500.00, capped 1500.00"
+  expect paid(securities, 6_000.04) == "sold 4500.03, converted 1500.01"
+}
+
+test "a cap that's just the preference is reached at any price above 0" {
+  securities = [capped(100, 500, cap: 500), :shares(300)]
+  expect paid(securities, 500) == "participated 500.00, sold 0.00"
+  expect paid(securities, 500.01) == "capped 500.00, sold 0.01"
+}
+
+test "shares with no preference go straight from participating to converting" {
+  securities = [capped(1, 0, cap: 5), :shares(1)]
+  expect paid(securities, 10) == "participated 5.00, sold 5.00"
+  expect paid(securities, 10.02) == "converted 5.01, sold 5.01"
+}
+
+test "what a cap holds back can lift the price over an option's exercise price" {
+  securities = [Security.options(100, 3), capped(100, 900, cap: 1_000), :shares(100)]
+  expect paid(securities, 1_500) == "exercised 100.00, capped 1000.00, sold 400.00"
 }
 
 test "bonds come first, and then each rank shares what's left by preference" {

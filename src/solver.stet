@@ -6,7 +6,7 @@ part proofs/solver
 
 import big { Integer }
 import ./price { Price, micros_per_cent }
-import ./securities { Amount, Security, ShareCount }
+import ./securities { Amount, CappedPreference, Security, ShareCount }
 
 // Above `threshold`, its shares take part, or drop out and keep what they're worth there.
 type Step { threshold: Price, drops_out: Bool = false }
@@ -22,6 +22,10 @@ pub spec fn worth(security: Security, price: Price) -> Int {
     :bond(count, face_value) => max(count * micros, face_value.units * 10_000 * scale)
     :preferred(count, preference) => max(count * micros, preference.amount.units * 10_000 * scale)
     :participating(count, preference) => preference.amount.units * 10_000 * scale + count * micros
+    :participating_to_cap(count, terms) => {
+      uncapped = terms.preference.amount.units * 10_000 * scale + count * micros
+      max(min(uncapped, terms.cap.units * 10_000 * scale), count * micros)
+    }
   }
 }
 
@@ -30,8 +34,8 @@ pub spec fn total_owed(securities: [Security]) -> Int {
   securities.sum(security => security.owed().units)
 }
 
-// Its `micros` is what the holder gives up to take part, and its `shares` is what they get for
-// that.
+// The price above which a security takes part for good. Its `micros` is what the holder gives up to
+// take part, and its `shares` is what they get for that.
 pub fn threshold_of(security: Security) -> Price {
   claim is_threshold(result, security)
 
@@ -42,14 +46,30 @@ pub fn threshold_of(security: Security) -> Price {
     }
     :bond(count, face_value) => per_share(face_value, count)
     :preferred(count, preference) => per_share(preference.amount, count)
+    :participating_to_cap(count, terms) => per_share(terms.cap, count)
   }
+}
+
+// Above this price, a preference and these shares together would come to more than the cap.
+pub fn price_at_cap(count: ShareCount, terms: CappedPreference) -> Price {
+  per_share(terms.cap - terms.preference.amount, count)
 }
 
 fn per_share(amount: Amount, count: ShareCount) -> Price {
   Price(Integer.from_int(amount.units).mul_int(micros_per_cent), Integer.from_int(count))
 }
 
-fn steps_of(security: Security) -> List<Step> { [Step { threshold: threshold_of(security) }] }
+fn steps_of(security: Security) -> List<Step> {
+  last = Step { threshold: threshold_of(security) }
+  :participating_to_cap(count, terms) = security else return [last]
+
+  // These shares take part from the start, drop out at their cap, and come back when they convert.
+  [
+    Step { threshold: per_share(0, count) },
+    Step { threshold: price_at_cap(count, terms), drops_out: true },
+    last,
+  ]
+}
 
 // All the face values and preferences, in cents.
 pub fn owed_to(securities: [Security]) -> Integer {

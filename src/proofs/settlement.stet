@@ -24,6 +24,16 @@ spec fn is_chosen(outcome: Outcome, security: Security, price: Price) -> Bool {
       }
     }
     :participating(_, _) => outcome is :participated
+    :participating_to_cap(count, terms) => {
+      cap = terms.cap.units * 10_000 * scale
+      if count * micros > cap {
+        outcome is :converted
+      } else if terms.preference.amount.units * 10_000 * scale + count * micros > cap {
+        outcome is :capped
+      } else {
+        outcome is :participated
+      }
+    }
   }
 }
 

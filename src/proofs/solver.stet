@@ -9,6 +9,7 @@ spec fn is_threshold(threshold: Price, security: Security) -> Bool {
     :options(count, exercise_price) => shares == count and micros == exercise_price.units * count
     :bond(count, face_value) => shares == count and micros == face_value.units * 10_000
     :preferred(count, preference) => shares == count and micros == preference.amount.units * 10_000
+    :participating_to_cap(count, terms) => shares == count and micros == terms.cap.units * 10_000
   }
 }
 
@@ -83,7 +84,10 @@ proof fn worth_rises(security: Security, high: Price, low: Price) {
       low_spread = max(low_micros - exercise_price.units * low_scale, 0)
       prove low_spread * high_scale <= high_spread * low_scale
     }
-    :bond(count, _) | :preferred(count, _) | :participating(count, _) => {
+    :bond(count, _)
+        | :preferred(count, _)
+        | :participating(count, _)
+        | :participating_to_cap(count, _) => {
       mul_monotonic(low_micros * high_scale, high_micros * low_scale, count)
     }
   }
