@@ -16,7 +16,7 @@ sys.path.insert(0, str(Path(__file__).resolve().parent.parent / "analysts"))
 
 import three_passes
 
-Row = namedtuple("Row", "holder kind shares exercise_price face_value", defaults=["", ""])
+Row = namedtuple("Row", "holder kind shares exercise_price face_value preference rank cap", defaults=[""] * 5)
 
 
 def number(text):
@@ -31,23 +31,59 @@ def terms(row, price):
     if row.kind == "bond":
         face = number(row.face_value)
         return ("converted", row.shares, 0) if row.shares * price > face else ("repaid", 0, face)
+    if row.kind == "preferred":
+        preference = number(row.preference)
+        return ("converted", row.shares, 0) if row.shares * price > preference else ("preference", 0, preference)
+    if row.kind == "participating":
+        preference, cap = number(row.preference), number(row.cap) if row.cap else math.inf
+        if row.shares * price > cap:
+            return "converted", row.shares, 0
+        return ("capped", 0, cap) if preference + row.shares * price > cap else ("participated", row.shares, preference)
     return "sold", row.shares, 0
+
+
+def owed(row):
+    return number(row.face_value or row.preference)
+
+
+def rank(row):
+    return row.rank or 0
+
+
+def waterfall(rows, offer):
+    """Pays the bonds and then each rank in turn, at a price of 0."""
+    by_rank = {}
+    for i, row in enumerate(rows):
+        if row.kind not in ["shares", "options"]:
+            by_rank.setdefault(rank(row), []).append(i)
+
+    dues, left = [(terms(row, 0)[0], 0) for row in rows], offer
+    for turn, own in sorted(by_rank.items()):
+        total = sum(owed(rows[i]) for i in own)
+        for i in own:
+            if left >= total:
+                dues[i] = dues[i][0], owed(rows[i])
+            else:
+                dues[i] = "part preference" if turn else "part repaid", left * owed(rows[i]) / total if left > 0 else 0
+        left -= total
+    return dues
 
 
 def exact(rows, offer):
     """Uses Newton's method, which sorts nothing, and lands exactly because the total is piecewise linear."""
-    debt = sum(number(row.face_value) for row in rows)
-    if offer < debt:
-        outcomes = {"shares": "sold", "options": "lapsed", "bond": "part repaid"}
-        return 0, [(outcomes[row.kind], offer * number(row.face_value) / debt) for row in rows]
+    if offer <= sum(owed(row) for row in rows):
+        return 0, waterfall(rows, offer)
 
-    price = offer
+    low, price, high = 0, offer, offer
     while True:
         chosen = [terms(row, price) for row in rows]
         better = (offer - sum(cash for _, _, cash in chosen)) / sum(shares for _, shares, _ in chosen)
         if better == price:
             return price, [(outcome, shares * price + cash) for outcome, shares, cash in chosen]
-        price = better
+
+        # Caps could send it round in a circle, so it bisects when a step leaves the range that's still open.
+        low, high = (price, high) if better > price else (low, price)
+        price = better if low < better < high else (low + high) / 2
 
 
 def in_cents(amounts, total):
@@ -62,6 +98,8 @@ def old_answer(rows, offer):
     """Returns the old price, and each row's old outcome and payment in cents."""
     holdings = [
         {**row._asdict(), "exercise_price": float(row.exercise_price or 0), "face_value": float(row.face_value or 0)}
+        if not row.preference
+        else {"kind": "shares", "shares": row.shares}
         for row in rows
     ]
     price, payments = three_passes.allocate(float(offer), holdings)
@@ -89,6 +127,10 @@ def describe(row):
     count = f"{row.shares:,} {'option' if row.kind == 'options' else 'share'}{'' if row.shares == 1 else 's'}"
     if row.kind == "options":
         return f"{count} at {Decimal(row.exercise_price).normalize():,f}"
+    if row.preference:
+        preference = f"preference of {money(number(row.preference) * 100)} (rank {row.rank})"
+        cap = f", cap {money(number(row.cap) * 100)}" if row.cap else ""
+        return f"{preference} {'or' if row.kind == 'preferred' else 'and'} {count}{cap}"
     return f"bond of {money(number(row.face_value) * 100)} or {count}" if row.kind == "bond" else count
 
 
@@ -154,7 +196,8 @@ def check_offer(rows, offer, section, summary_line):
 
 
 def check(rows, offers):
-    Path("deal.csv").write_text("\n".join(",".join(map(str, row)) for row in [Row._fields, *rows]))
+    width = 8 if any(row.preference for row in rows) else 5
+    Path("deal.csv").write_text("\n".join(",".join(map(str, row[:width])) for row in [Row._fields, *rows]))
     printed = subprocess.check_output([os.environ["PROGRAM"], "deal.csv", *offers], text=True)
     *sections, summary = printed.split("\n\n")
     for offer, section, summary_line in zip(offers, sections, summary.splitlines()[1:], strict=True):
@@ -180,13 +223,28 @@ def random_deal(size, limit):
     return rows
 
 
+def with_preferred_rows(deal, size, limit, ranks):
+    rows = list(deal)
+    for kind in random.choices(["preferred", "participating"], [1, 2], k=size):
+        preference = decimal_below(limit, 2)
+        has_cap = kind == "participating" and random.random() < 0.7
+        cap = f"{Decimal(preference) + Decimal(decimal_below(limit, 2)):f}" if has_cap else ""
+        shares = random.randrange(1, limit)
+        rows.append(Row(random_holder(size), kind, shares, "", "", preference, random.choice(ranks), cap))
+    random.shuffle(rows)
+    return rows
+
+
 def offers_at_thresholds(rows):
     """Returns the offers within a cent or two of where a row's outcome changes."""
     prices = [number(row.exercise_price) + number(row.face_value) / row.shares for row in rows]
-    offers = set()
-    for price in prices:
-        total = sum(shares * price + cash for _, shares, cash in (terms(row, price) for row in rows))
-        offers.update(math.floor(total * 100) + step for step in [-1, 0, 1, 2])
+    for row in rows:
+        preference, cap = number(row.preference), number(row.cap)
+        prices += [amount / row.shares for amount in [preference, cap, cap - preference] if amount > 0]
+
+    totals = [sum(shares * price + cash for _, shares, cash in (terms(row, price) for row in rows)) for price in prices]
+    totals += [sum(owed(other) for other in rows if rank(other) <= rank(row)) for row in rows]
+    offers = {math.floor(total * 100) + step for total in totals for step in [-1, 0, 1, 2]}
     return [money(cents).replace(",", "") for cents in sorted(offers) if 0 <= cents < 2**63]
 
 
@@ -221,3 +279,17 @@ check([Row(name, "shares", 1) for name in ["Ann", "Bo"] for _ in range(1000)], [
 check([twins[0], *(Row(name, "bond", 1, "", "20") for name in ["Bo", "Cy"] for _ in range(1000))], ["20012"])
 
 check(random_deal(100_000, 10_000), ["5000000000"])
+
+# Preferred shares, where small numbers also give ranks that are owed nothing, and caps that equal the preference.
+for limit in [3, 4, 1000, 10**7, 9 * 10**14] * 6:
+    offers = [decimal_below(2**bits, 2) for bits in range(1, 64, 2)]
+    deal = with_preferred_rows(random_deal(random.randrange(1, 6), limit), random.randrange(1, 9), limit, [1, 2, 5, most])
+    check(deal, offers + offers_at_thresholds(deal))
+
+largest = "92233720368547758.07"
+senior = Row("Fund", "participating", most, "", "", largest, most, largest)
+check([extremes[0], senior, senior], ["0", "1", largest])
+check([extremes[0], senior._replace(preference="0.01"), Row("Bo", "preferred", most, "", "", "1", 1)], ["1", largest])
+
+# The first offer runs out among tens of thousands of ranks, and the second covers them all.
+check(with_preferred_rows(random_deal(20_000, 10_000), 80_000, 10_000, range(1, most)), ["2000000", "10000000"])
