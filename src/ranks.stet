@@ -1,4 +1,6 @@
 // Finds where an offer runs out, if it's less than the face values and preferences together.
+part proofs/ranks
+
 import big { Integer }
 import ./securities { Amount, Security }
 import ./solver { owed_to, total_owed }
@@ -37,8 +39,13 @@ pub fn shortfall_of(securities: [Security], offer: Amount) -> Shortfall? {
   if owed_to(securities).compare(Integer.from_int(offer.units)) <= 0 { return none }
 
   // Every row could have a rank of its own, so this bisects, and doesn't try each in turn.
-  var low = 0, high = securities.map(security => security.rank()).max() else 0
+  ranks = securities.map(security => security.rank())
+  var low = 0, high = ranks.max() else panic("something is owed")
+  proof all_ranks_are_owed_the_total(securities, high)
   while low < high {
+    invariant 0 <= low <= high
+    invariant owed_through(securities, low - 1) <= offer.units < owed_through(securities, high)
+
     middle = low + (high - low) / 2
     if offer.units < owed_up_to(securities, middle) { high = middle } else { low = middle + 1 }
   }

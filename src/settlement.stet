@@ -5,7 +5,9 @@ import big { Integer }
 import ./cents { apportion_by_holder, is_rounded_by_holder, is_within_a_cent, total_of }
 import ./partition { is_partition }
 import ./price { Price, micros_per_cent }
-import ./ranks { Shortfall, is_shortfall, owed_through, part_due, shortfall_of }
+import ./ranks {
+  Shortfall, divides_the_ranks, is_shortfall, owed_through, part_due, parts_add_up, shortfall_of,
+}
 import ./securities { Amount, Money, Outcome, Payment, Security }
 import ./solver { exact_price, price_at_cap, threshold_of, total_owed, worth }
 
@@ -90,6 +92,25 @@ pub spec fn is_paid_short(
   }
 }
 
+// True if preferred shares get at least their preference and their share value, and either give up
+// the preference or stay within their cap. Rounding may move a share value by less than a cent.
+pub spec fn is_fair_to_preferred(security: Security, payment: Payment, price: Price) -> Bool {
+  cent = 10_000 * price.shares.value()
+  paid = payment.amount.units
+  is_converted = payment.outcome is :converted
+  is_within_cap = security is not :participating_to_cap(_, terms) or paid <= terms.cap.units
+  match security {
+    :shares(_) | :options(_, _) | :bond(_, _) => true
+    :preferred(count, _) | :participating(count, _) | :participating_to_cap(count, _) => {
+      share_value = count * price.micros.value()
+      paid >= security.owed().units
+        and worth(security, price) >= share_value
+        and paid * cent > share_value - cent
+        and if is_converted { paid * cent < share_value + cent } else { is_within_cap }
+    }
+  }
+}
+
 // True if the spare cents went to the right holders and rows, when the offer covers all that.
 pub spec fn is_rounded_in_full(
   securities: [Security],
@@ -160,6 +181,13 @@ pub fn settle(securities: [Security], holders: [List<Int>], offer: Amount) -> Se
     }
   }
 
+  // Preferred shares are never worse off than ordinary ones, and are never paid both ways.
+  claim if offer.units >= total_owed(securities) {
+    every i, security in securities {
+      is_fair_to_preferred(security, result.payments[i], result.price)
+    }
+  }
+
   price = exact_price(securities, offer)
   payments = match shortfall_of(securities, offer) {
     none => pay_in_full(securities, holders, offer, price)
@@ -182,6 +210,7 @@ fn pay_in_full(
     and result.sum(payment => payment.amount.units) == offer.units
   claim every i, security in securities { is_paid_in_full(security, result[i], price) }
   claim every i, security in securities { result[i].amount >= security.owed() }
+  claim every i, security in securities { is_fair_to_preferred(security, result[i], price) }
   claim is_rounded_in_full(securities, holders, result, price)
 
   dues = securities.map(security => due_at(security, price))
@@ -192,7 +221,9 @@ fn pay_in_full(
   })
 
   prove every i, security in securities {
-    is_paid_in_full(security, payments[i], price) and payments[i].amount >= security.owed()
+    is_paid_in_full(security, payments[i], price)
+      and payments[i].amount >= security.owed()
+      and is_fair_to_preferred(security, payments[i], price)
   } by {
     rounding_keeps_terms(security, payments[i], price)
   }
@@ -215,14 +246,39 @@ fn pay_short(
     is_paid_short(security, result[i], securities, offer.units)
   }
 
+  claim every i, security in securities {
+    if security.rank() < shortfall.rank { result[i].amount == security.owed() }
+  }
+
+  claim every i, security in securities {
+    if security.rank() > shortfall.rank or security.owed() == 0 { result[i].amount == 0 }
+  }
+
   claim is_rounded_short(securities, holders, result, shortfall)
 
   dues = securities.map(security => due_when_short(security, shortfall))
+  proof parts_add_up(securities, shortfall)
+  prove total_of(dues) == securities.sum(security => part_due(security, shortfall))
+  prove total_of(dues) == offer.units * shortfall.owed
   cents = apportion_by_holder(offer.units, dues, Integer.from_i128(shortfall.owed), holders)
-  List.filled_by(securities.size, i => Payment {
+  payments = List.filled_by(securities.size, i => Payment {
     outcome: outcome_when_short(securities[i], is_covered: securities[i].rank() < shortfall.rank),
     amount: Money.units(cents[i]),
   })
+
+  prove every i, security in securities {
+    is_paid_short(security, payments[i], securities, offer.units)
+      and (security.rank() >= shortfall.rank or payments[i].amount == security.owed())
+      and ((security.rank() <= shortfall.rank and security.owed() != 0) or payments[i].amount == 0)
+  } by {
+    rounding_keeps_ranks(security, payments[i], securities, offer.units, shortfall)
+  }
+
+  prove range_list(0, payments.size)
+      .map(i => payments[i].amount.units * shortfall.owed - part_due(securities[i], shortfall))
+    == range_list(0, cents.size).map(i => cents[i] * shortfall.owed - dues[i].value())
+
+  payments
 }
 
 fn due_when_short(security: Security, shortfall: Shortfall) -> Integer {

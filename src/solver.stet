@@ -52,6 +52,9 @@ pub fn threshold_of(security: Security) -> Price {
 
 // Above this price, a preference and these shares together would come to more than the cap.
 pub fn price_at_cap(count: ShareCount, terms: CappedPreference) -> Price {
+  claim result.micros.value() == (terms.cap.units - terms.preference.amount.units) * 10_000
+  claim result.shares.value() == count
+
   per_share(terms.cap - terms.preference.amount, count)
 }
 
@@ -60,6 +63,9 @@ fn per_share(amount: Amount, count: ShareCount) -> Price {
 }
 
 fn steps_of(security: Security) -> List<Step> {
+  claim are_steps(result, security)
+  claim every step in result { is_small(step.threshold) }
+
   last = Step { threshold: threshold_of(security) }
   :participating_to_cap(count, terms) = security else return [last]
 
@@ -98,8 +104,27 @@ pub fn exact_price(securities: [Security], offer: Amount) -> Price {
   }
 
   var steps = securities.flat_map(security => steps_of(security))
+  spec unsorted = steps
+  prove every step in steps { is_small(step.threshold) }
+  proof can_be_sorted(steps)
   steps.sort_with((a, b) => b.threshold.is_above(a.threshold))
-  climb(steps, surplus)
+  prove is_rising(steps)
+
+  // After the last step, every security takes part.
+  proof all_take_part_in_the_end(securities)
+  proof permutation_sum(steps, unsorted, step => direction(step) * step.threshold.shares.value())
+  price = climb(steps, surplus)
+
+  // Sorting the steps doesn't change what they gain in all.
+  proof permutation_sum(steps, unsorted, step => gain(step, price))
+  proof worth_is_owed_and_gains(securities, price)
+
+  // The surplus is what's left after the face values and preferences.
+  prove surplus.value() == (offer.units - total_owed(securities)) * 10_000
+
+  // The gains use up just that much.
+  prove unsorted.sum(step => gain(step, price)) == surplus.value() * price.shares.value()
+  price
 }
 
 // Takes the steps from the lowest threshold up, while `micros / shares` is above the next one. A
@@ -109,19 +134,36 @@ fn climb(steps: [Step], surplus: Integer) -> Price {
   proved require surplus.value() > 0 and is_rising(steps) and net_shares(steps) > 0
   claim steps.sum(step => gain(step, result)) == surplus.value() * result.shares.value()
 
-  var micros = surplus, shares = Integer.from_int(0)
-  for step in steps {
-    threshold = step.threshold
-    if micros.mul(threshold.shares).compare(threshold.micros.mul(shares)) <= 0 { break }
+  var micros = surplus, shares = Integer.from_int(0), taken = 0
+  while taken < steps.size and is_above(micros, shares, steps[taken].threshold) {
+    invariant 0 <= taken <= steps.size
+    invariant micros.value() == surplus.value() + net_micros(steps[..taken])
+    invariant shares.value() == net_shares(steps[..taken])
 
+    // The price stays above the threshold of every step that has been taken.
+    invariant taken == 0 or is_over(micros.value(), shares.value(), steps[taken - 1].threshold)
+
+    step = steps[taken]
     if step.drops_out {
-      (micros, shares) = (micros.sub(threshold.micros), shares.sub(threshold.shares))
+      (micros, shares) = (micros.sub(step.threshold.micros), shares.sub(step.threshold.shares))
     } else {
-      (micros, shares) = (micros.add(threshold.micros), shares.add(threshold.shares))
+      (micros, shares) = (micros.add(step.threshold.micros), shares.add(step.threshold.shares))
     }
+
+    taken += 1
   }
 
-  Price(micros, shares)
+  prove taken >= 1
+  proof stops_at_a_price(steps, taken, micros.value(), shares.value())
+  price = Price(micros, shares)
+  proof gains_in_interval(steps, taken, price)
+  price
+}
+
+fn is_above(micros: Integer, shares: Integer, threshold: Price) -> Bool {
+  claim result == is_over(micros.value(), shares.value(), threshold)
+
+  micros.mul(threshold.shares).compare(threshold.micros.mul(shares)) > 0
 }
 
 // No second price uses up the same offer, so the order of the rows can't change the price.

@@ -46,4 +46,22 @@ proof fn rounding_keeps_terms(security: Security, payment: Payment, price: Price
   )
   claim is_paid_in_full(security, payment, price)
   claim payment.amount >= security.owed()
+  claim is_fair_to_preferred(security, payment, price)
+}
+
+proof fn rounding_keeps_ranks(
+  security: Security,
+  payment: Payment,
+  securities: [Security],
+  offer: Int,
+  shortfall: Shortfall,
+) {
+  require is_shortfall(shortfall, securities, offer)
+  require payment.outcome == outcome_when_short(security, security.rank() < shortfall.rank)
+  require is_within_a_cent(payment.amount.units, part_due(security, shortfall), shortfall.owed)
+  claim is_paid_short(security, payment, securities, offer)
+  claim if security.rank() < shortfall.rank { payment.amount == security.owed() }
+  claim if security.rank() > shortfall.rank or security.owed() == 0 { payment.amount == 0 }
+
+  divides_the_ranks(securities, offer, shortfall, security.rank())
 }

@@ -13,6 +13,31 @@ spec fn is_threshold(threshold: Price, security: Security) -> Bool {
   }
 }
 
+spec fn are_steps(steps: [Step], security: Security) -> Bool {
+  last = steps.last() else return false
+  is_threshold(last.threshold, security) and not last.drops_out and match security {
+    :participating_to_cap(count, terms) => {
+      steps.size == 3
+        and not steps[0].drops_out
+        and is_threshold(steps[0].threshold, :shares(count))
+        and steps[1].drops_out
+        and steps[1].threshold.shares.value() == count
+        and steps[1].threshold.micros.value()
+          == (terms.cap.units - terms.preference.amount.units) * 10_000
+    }
+    else => steps.size == 1
+  }
+}
+
+// Comparing two prices this small is known to return, which the sort's claims need.
+spec fn is_small(price: Price) -> Bool {
+  price.micros.magnitude.limbs.size <= 4 and price.shares.magnitude.limbs.size <= 4
+}
+
+spec fn is_over(micros: Int, shares: Int, threshold: Price) -> Bool {
+  micros * threshold.shares.value() > threshold.micros.value() * shares
+}
+
 spec fn direction(step: Step) -> Int {
   if step.drops_out { -1 } else { 1 }
 }
@@ -63,6 +88,48 @@ proof fn gains_in_interval(steps: [Step], taken: Int, price: Price) {
   sum_bounds(steps[taken..], step => gain(step, price), 0, 0)
 }
 
+// Some shares take part wherever the climb stops: past the last step they all do, and before that
+// the price couldn't be above one threshold and not the next without any.
+proof fn stops_at_a_price(steps: [Step], taken: Int, micros: Int, shares: Int) {
+  require is_rising(steps), 1 <= taken <= steps.size
+  require is_over(micros, shares, steps[taken - 1].threshold)
+  require if taken == steps.size {
+    shares > 0
+  } else {
+    not is_over(micros, shares, steps[taken].threshold)
+  }
+
+  claim micros > 0 and shares > 0
+}
+
+proof fn all_take_part_in_the_end(securities: [Security]) {
+  claim net_shares(securities.flat_map(security => steps_of(security))) >= securities.size
+
+  if securities.size > 0 {
+    last = securities.size - 1
+    all_take_part_in_the_end(securities[..last])
+    prove net_shares(steps_of(securities[last])) >= 1
+  }
+}
+
+proof fn worth_is_owed_and_gain(security: Security, steps: [Step], price: Price) {
+  require are_steps(steps, security)
+  claim worth(security, price)
+    == security.owed().units * 10_000 * price.shares.value() + steps.sum(step => gain(step, price))
+}
+
+proof fn worth_is_owed_and_gains(securities: [Security], price: Price) {
+  claim securities.sum(security => worth(security, price))
+    == total_owed(securities) * 10_000 * price.shares.value()
+      + securities.flat_map(security => steps_of(security)).sum(step => gain(step, price))
+
+  if securities.size > 0 {
+    last = securities.size - 1
+    worth_is_owed_and_gains(securities[..last], price)
+    worth_is_owed_and_gain(securities[last], steps_of(securities[last]), price)
+  }
+}
+
 proof fn worth_at_zero(securities: [Security], zero: Price) {
   require zero.micros.value() == 0 and zero.shares.value() == 1
   claim securities.sum(security => worth(security, zero)) == total_owed(securities) * 10_000
@@ -84,11 +151,22 @@ proof fn worth_rises(security: Security, high: Price, low: Price) {
       low_spread = max(low_micros - exercise_price.units * low_scale, 0)
       prove low_spread * high_scale <= high_spread * low_scale
     }
-    :bond(count, _)
-        | :preferred(count, _)
-        | :participating(count, _)
-        | :participating_to_cap(count, _) => {
+    :bond(count, _) | :preferred(count, _) => {
+      owed = security.owed().units * 10_000 * high_scale * low_scale
       mul_monotonic(low_micros * high_scale, high_micros * low_scale, count)
+      prove worth(security, high) * low_scale == max(count * high_micros * low_scale, owed)
+      prove worth(security, low) * high_scale == max(count * low_micros * high_scale, owed)
+    }
+    :participating(count, _) =>
+      mul_monotonic(low_micros * high_scale, high_micros * low_scale, count)
+    :participating_to_cap(count, terms) => {
+      // On one scale for both prices, only the share value differs.
+      preference = terms.preference.amount.units * 10_000 * high_scale * low_scale
+      cap = terms.cap.units * 10_000 * high_scale * low_scale
+      (high_value, low_value) = (count * high_micros * low_scale, count * low_micros * high_scale)
+      mul_monotonic(low_micros * high_scale, high_micros * low_scale, count)
+      prove worth(security, high) * low_scale == max(min(preference + high_value, cap), high_value)
+      prove worth(security, low) * high_scale == max(min(preference + low_value, cap), low_value)
     }
   }
 }
