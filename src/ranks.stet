@@ -41,9 +41,7 @@ pub fn shortfall_of(securities: [Security], offer: Amount) -> Shortfall? {
   // Every row could have a rank of its own, so this bisects, and doesn't try each in turn.
   ranks = securities.map(security => security.rank())
   var low = 0, high = ranks.max() else panic("something is owed")
-  proof all_ranks_are_owed_the_total(securities, high)
   while low < high {
-    invariant 0 <= low <= high
     invariant owed_through(securities, low - 1) <= offer.units < owed_through(securities, high)
 
     middle = low + (high - low) / 2

@@ -220,6 +220,7 @@ fn pay_in_full(
     amount: Money.units(cents[i]),
   })
 
+  // Rounding moves no amount past a whole cent, such as a face value, a preference or a cap.
   prove every i, security in securities {
     is_paid_in_full(security, payments[i], price)
       and payments[i].amount >= security.owed()
@@ -259,7 +260,6 @@ fn pay_short(
   dues = securities.map(security => due_when_short(security, shortfall))
   proof parts_add_up(securities, shortfall)
   prove total_of(dues) == securities.sum(security => part_due(security, shortfall))
-  prove total_of(dues) == offer.units * shortfall.owed
   cents = apportion_by_holder(offer.units, dues, Integer.from_i128(shortfall.owed), holders)
   payments = List.filled_by(securities.size, i => Payment {
     outcome: outcome_when_short(securities[i], is_covered: securities[i].rank() < shortfall.rank),

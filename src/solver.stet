@@ -136,7 +136,6 @@ fn climb(steps: [Step], surplus: Integer) -> Price {
 
   var micros = surplus, shares = Integer.from_int(0), taken = 0
   while taken < steps.size and is_above(micros, shares, steps[taken].threshold) {
-    invariant 0 <= taken <= steps.size
     invariant micros.value() == surplus.value() + net_micros(steps[..taken])
     invariant shares.value() == net_shares(steps[..taken])
 

@@ -155,6 +155,8 @@ proof fn worth_rises(security: Security, high: Price, low: Price) {
       owed = security.owed().units * 10_000 * high_scale * low_scale
       mul_monotonic(low_micros * high_scale, high_micros * low_scale, count)
       prove worth(security, high) * low_scale == max(count * high_micros * low_scale, owed)
+
+      // What's owed is the same at the lower price, and only the share value is less.
       prove worth(security, low) * high_scale == max(count * low_micros * high_scale, owed)
     }
     :participating(count, _) =>
@@ -164,7 +166,6 @@ proof fn worth_rises(security: Security, high: Price, low: Price) {
       preference = terms.preference.amount.units * 10_000 * high_scale * low_scale
       cap = terms.cap.units * 10_000 * high_scale * low_scale
       (high_value, low_value) = (count * high_micros * low_scale, count * low_micros * high_scale)
-      mul_monotonic(low_micros * high_scale, high_micros * low_scale, count)
       prove worth(security, high) * low_scale == max(min(preference + high_value, cap), high_value)
       prove worth(security, low) * high_scale == max(min(preference + low_value, cap), low_value)
     }
