@@ -1,8 +1,11 @@
 # share-price
 
-Works out a takeover's exact price per share, with options and convertible bonds counted. It
-compares that with the analysts' older Python function, which guesses three times and stops, and
-shows who that function assigned too much or too little.
+Works out a takeover's exact price per share, with options, convertible bonds and preferred shares
+counted. It compares that with the analysts' older Python function, which guesses three times and
+stops, and shows who that function assigned too much or too little.
+
+The analysts' own code wasn't supplied. The old function here was written from the spec's
+description, with the treasury stock method for options.
 
 ## Running it
 Build it with `stet build`, which needs Python 3.11 or later and a C compiler. That writes tmp/main
@@ -26,9 +29,10 @@ offer gets a table of payments, and a summary comes last.
              Offer  Exact price  Old price    Too much  Too little  Most overpaid             Most underpaid
     200,000,000.00    14.375000  14.356713  181,773.66  181,773.65  Later staff (160,048.60)  Founders (108,625.30)
 
-The fraction after the exact price is its unrounded value: the offer, less the bonds that are repaid
-and plus the exercise money, over the shares that take part. The old function rounds each payment by
-itself, so it can be a cent off on a row even when its price is right.
+The fraction after the exact price is its unrounded value: the offer, less the face values,
+preferences and caps that are paid and plus the exercise money, over the shares that take part. Those
+are the shares of rows that are sold, exercised, converted or participated. The old function rounds
+each payment by itself, so it can be a cent off on a row even when its price is right.
 
 `--summary` prints just the comparison across offers.
 
@@ -41,18 +45,74 @@ itself, so it can be a cent off on a row even when its price is right.
     300,000,000.00    20.703125  20.695876      85,974.67   85,974.68  Later staff (74,579.04)      Founders (42,479.90)
 
 It exits with 2 for a bad command line or cap table, with 1 if the old function fails, and with 101
-if its output can't be written. One offer on 100,000 rows takes about a second.
+if its output can't be written. One offer on 100,000 rows takes about a second, or a second and
+a half if they all have caps.
 
 ## The cap table
-It's a CSV file with these columns and `holder`. A holder may have several rows.
+It's a CSV file with these columns and `holder`. A holder may have several rows. The last three
+columns may be left out, and then count as empty. An `exercise_price` has up to 6 decimal places, and
+the other amounts up to 2.
 
-| `kind` | `shares` | `exercise_price` (up to 6 places) | `face_value` (up to 2 places) |
-|-|-|-|-|
-| `shares` | how many are held | empty | empty |
-| `options` | how many they can buy | for each share | empty |
-| `bond` | how many it converts into | empty | what's owed if it's repaid |
+| `kind` | `shares` | `exercise_price` | `face_value` | `preference` | `rank` | `cap` |
+|-|-|-|-|-|-|-|
+| `shares` | how many are held | empty | empty | empty | empty | empty |
+| `options` | how many they can buy | for each share | empty | empty | empty | empty |
+| `bond` | how many it converts into | empty | what's owed if it's repaid | empty | empty | empty |
+| `preferred` | how many it converts into | empty | empty | for the whole row | from 1 up | empty |
+| `participating` | how many it converts into | empty | empty | for the whole row | from 1 up | optional, and at least the preference |
 
 NOTES.md has the choices that were made where the spec is silent.
+
+## Preferred shares
+A row's share value is its shares times the price.
+
+| `kind` | When | It's paid | Outcome |
+|-|-|-|-|
+| `preferred` | its share value is more than its preference | its share value | converted |
+| | otherwise | its preference | preference |
+| `participating` | its share value is more than its cap | its share value | converted |
+| | or else, its preference plus its share value is more than its cap | its cap | capped |
+| | otherwise | its preference plus its share value | participated |
+
+If the offer is less than all face values and preferences together, the price is 0. The bonds are
+paid first, and then each rank from the lowest. The rows of a rank that's short share what's left by
+preference, and show "part preference" even if they get nothing.
+
+The old function knows nothing of preferences. It's given each `preferred` or `participating` row as
+that many ordinary shares, so the comparison shows what ignoring preferences costs each holder.
+examples/preferred.csv has both kinds:
+
+    holder,kind,shares,exercise_price,face_value,preference,rank,cap
+    Founders,shares,6000000,,,,,
+    Staff,options,1500000,1.25,,,,
+    Seed Fund,preferred,2000000,,,2000000,2,
+    Series A,preferred,1000000,,,12000000,2,
+    Series B,participating,2500000,,,20000000,1,40000000
+
+The first offer here runs out in rank 2, and the second takes Series B to its cap.
+
+    $ tmp/main examples/preferred.csv 2.7e7 1.5e8
+    Offer 27,000,000.00: exact price 0.000000, old price 2.221114
+    Holder     Holding                                                                       Outcome                Payment  Old outcome    Old payment                 Old error
+    Founders   6,000,000 shares                                                              sold                      0.00  sold         13,326,682.28    13,326,682.28 too much
+    Staff      1,500,000 options at 1.25                                                     lapsed                    0.00  exercised     1,457,192.30     1,457,192.30 too much
+    Seed Fund  preference of 2,000,000.00 (rank 2) or 2,000,000 shares                       part preference   1,000,000.00  sold          4,442,227.43     3,442,227.43 too much
+    Series A   preference of 12,000,000.00 (rank 2) or 1,000,000 shares                      part preference   6,000,000.00  sold          2,221,113.71   3,778,886.29 too little
+    Series B   preference of 20,000,000.00 (rank 1) and 2,500,000 shares, cap 40,000,000.00  participated     20,000,000.00  sold          5,552,784.28  14,447,215.72 too little
+    Total                                                                                                     27,000,000.00               27,000,000.00                      none
+
+    Offer 150,000,000.00: exact price 10.513158 (99,875,000 / 9,500,000), old price 11.682690
+    Holder     Holding                                                                       Outcome            Payment  Old outcome     Old payment                 Old error
+    Founders   6,000,000 shares                                                              sold         63,078,947.37  sold          70,096,139.56     7,017,192.19 too much
+    Staff      1,500,000 options at 1.25                                                     exercised    13,894,736.84  exercised     15,649,065.84     1,754,329.00 too much
+    Seed Fund  preference of 2,000,000.00 (rank 2) or 2,000,000 shares                       converted    21,026,315.79  sold          23,365,379.85     2,339,064.06 too much
+    Series A   preference of 12,000,000.00 (rank 2) or 1,000,000 shares                      preference   12,000,000.00  sold          11,682,689.93     317,310.07 too little
+    Series B   preference of 20,000,000.00 (rank 1) and 2,500,000 shares, cap 40,000,000.00  capped       40,000,000.00  sold          29,206,724.82  10,793,275.18 too little
+    Total                                                                                                150,000,000.00               150,000,000.00                      none
+
+             Offer  Exact price  Old price       Too much     Too little  Most overpaid             Most underpaid
+     27,000,000.00     0.000000   2.221114  18,226,102.01  18,226,102.01  Founders (13,326,682.28)  Series B (14,447,215.72)
+    150,000,000.00    10.513158  11.682690  11,110,585.25  11,110,585.25  Founders (7,017,192.19)   Series B (10,793,275.18)
 
 ## What's proved
 The proofs start from a cap table that has been read and accepted, and stop at the figures that are
@@ -61,20 +121,25 @@ handed over to be printed. They hold for every such table and every offer.
 Of the exact answer:
 - The payments add up to the offer, to the cent. None is negative, and no number overflows on the way.
 - An option is exercised just when the exact price is above its exercise price. Otherwise it gets nothing.
-- If the offer covers the bonds:
+- If the offer covers the bonds and every preference:
   - What everyone is due at the exact price comes to the offer with no rounding, and no other price does that.
   - A bond is converted if its shares are worth more than its face value, and is paid for those shares
     alone. Otherwise it's paid exactly its face value.
+  - A `preferred` or `participating` row has the outcome in the table above, and is due what that says.
+  - No such row is due less than its preference or its share value. One that converts is paid for its
+    shares alone, and one that doesn't is never paid above its cap, even by rounding.
   - Each row's payment is less than a cent from what it's due.
-- If it doesn't, the price is 0, and the bonds share the offer by face value, each to within a cent.
+- If it doesn't, the price is 0. The bonds and ranks that are covered get exactly what they're owed.
+  Those that are short share what's left by face value or preference, each row to within a cent.
 - Either way, each holder's total is less than a cent from what they're due, however many rows they have.
 - The spare cents go to the holders whose totals would lose the most by rounding down, and each
   holder's go to their rows that would. Whichever is listed first wins a tie.
-- No share or option is paid while any bond gets less than its face value.
+- No rank is paid while any bond or row of an earlier rank gets less than it's owed, and no ordinary
+  share or option is paid while any bond or preferred row of either kind does.
 
 Of the comparison, whatever the old function returns:
-- The old function is asked about the same securities and offer, and its answer changes neither the
-  exact price nor any payment that's due. If it gives one payment a row, that answer is used unchanged.
+- The Python is handed the same securities and offer, and its answer changes neither the exact price
+  nor any payment that's due. If it gives one payment a row, that answer is used unchanged.
 - Each row's payment, and the old function's for that row, go to that row's holder, once, and to
   nobody else. Holders come in the order of their first rows, and are named as they are there.
 - The holders' totals add up to the offer, and their old totals add up to all that the old function assigned.
@@ -93,15 +158,18 @@ Of the comparison, whatever the old function returns:
 - Which names are the same holder. The proofs take that from the library's `unicode.name_key`.
 - The printing: which figure goes in which column, rounding the prices, and the words "too much"
   and "too little". That includes the error on an "in all" or "Total" line, which is worked out there.
-- All of the Python, and converting to and from its floats. It runs in a sandbox.
+- That the price's fraction is over just the shares that take part. Its value is proved.
+- All of the Python, which runs in a sandbox. That includes converting to and from its floats, and
+  giving the old function preferred rows as ordinary shares.
 
 test/reference.py checks every figure that the built program prints against a separate solution in
-exact fractions, on random deals, offers beside each threshold, and 100,000 rows. It gets the old
-figures by calling the analysts' function, which test/analysts.py pins to cases worked by hand.
+exact fractions, on random deals, offers beside each threshold and rank, and 100,000 rows. It gets the
+old figures by calling the old function, which test/analysts.py pins to cases worked by hand.
 test/readme.py runs the examples on this page.
 
 ## Where things are
 - analysts/three_passes.py is the old function, and src/old_method.stet and .py call it.
 - src/solver.stet finds the price, src/cents.stet rounds, and src/settlement.stet pays each row.
+- src/ranks.stet finds the rank at which an offer runs out.
 - src/holders.stet gathers each holder's rows, and src/partition.stet says that none is lost or shared.
 - src/comparison.stet compares the two answers, and src/report.stet lays them out.
