@@ -36,6 +36,7 @@ None.
 - Both kinds of preferred row need a `preference` and a `rank`, and only a `participating` row may
   have a `cap`, which can't be less than its preference. The other kinds leave all three empty, so a
   table can't use those headings for anything else.
+- The message that refuses an unknown kind lists all five kinds, even for a table without the new columns.
 - A rank is printed with no commas. Like a share count, it's at most 9,223,372,036,854,775,807.
 - The old function is given each `preferred` or `participating` row as that many ordinary shares.
 - Share counts are whole numbers, so a bond's conversion is given as a count and not as a price.
