@@ -1,7 +1,11 @@
 # Notes
 
 ## Open questions about the spec
-None.
+- With `--per-share`, is it right that a holder can get the other cent, and not the nearest? The
+  ticket asks for both the offer and each holder's total to the nearest cent, but those needn't add
+  up, and rule 1 says that they must. Two holders of one share each, at 1.005, make an offer of 2.01,
+  and would each be paid 1.01. Rule 1 is kept, so they get 1.01 and 1.00. The other way to keep it
+  would be to make the offer the sum of the rounded totals, 2.02.
 
 ## Rules that must always hold
 1. The payments to all holders add up to the offer, to the cent.
@@ -16,6 +20,9 @@ None.
    never paid above its cap.
 7. The old function never affects the exact answer, and "too much" or "too little" is just what it
    assigned less what's really due.
+8. With `--per-share`, the price shown is the one that was given, and every outcome is decided at
+   just that price.
+9. An offer's tables are the same as they were before `--per-share` was added.
 
 ## Other rules
 - A cap table needs at least one row of ordinary shares.
@@ -33,6 +40,16 @@ None.
   preference", even one that gets nothing, is owed nothing, or rounds to all that it's owed.
 - Each holder's total is rounded to cents first, and then their rows. A paying agent who rounds each
   row by itself may differ by a cent on some rows.
+- With `--per-share`, every bond and preference is covered, even at a price of 0. The offer is what
+  all the rows are due, to the nearest cent, with a half going up. The old function is given that offer.
+- With `--per-share`, each holder's total is rounded in the same way, if those totals add up to the
+  offer. If they don't, the fewest holders are moved by a cent, starting with those nearest to half a
+  cent. Of two who tie, the one who's listed first gets the higher amount.
+- A price is read like an `exercise_price`, so it's at most 9,223,372,036,854.775807. A larger one is
+  refused as a bad number. If any price's offer, once rounded, is above the largest amount, the first
+  such price is named and no table is printed.
+- Giving a price's offer back without `--per-share` can show a slightly different price and outcomes,
+  since the offer was rounded.
 - Both kinds of preferred row need a `preference` and a `rank`, and only a `participating` row may
   have a `cap`, which can't be less than its preference. The other kinds leave all three empty, so a
   table can't use those headings for anything else.
