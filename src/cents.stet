@@ -10,6 +10,11 @@ pub spec fn is_within_a_cent(cents: Int, numerator: Int, denominator: Int) -> Bo
   numerator - denominator < cents * denominator < numerator + denominator
 }
 
+// True if `cents` is `numerator / denominator` to the nearest cent, with a half going up.
+pub spec fn is_nearest_cent(cents: Int, numerator: Int, denominator: Int) -> Bool {
+  2 * numerator - denominator < 2 * cents * denominator <= 2 * numerator + denominator
+}
+
 // True if whoever was rounded up would have lost more by rounding down than whoever was rounded
 // down, or as much and came first. A gain is what was paid less what was due, where `cent` is one
 // cent.
@@ -34,6 +39,7 @@ pub spec fn is_rounded_by_holder(gains: [Int], holders: [List<Int>], cent: Int) 
 
 // Each row's amount is a numerator over `denominator`, in cents, and `holders` lists the rows of
 // each holder. Their totals are rounded first, or a holder could gain most of a cent on every row.
+// `total` is the amounts' sum, rounded either way.
 pub fn apportion_by_holder(
   total: Int,
   numerators: [Integer],
@@ -42,7 +48,7 @@ pub fn apportion_by_holder(
 ) -> List<Int> {
   proved require denominator.value() > 0 and is_partition(holders, numerators.size)
   proved require every numerator in numerators { numerator.value() >= 0 }
-  proved require total_of(numerators) == total * denominator.value()
+  proved require is_within_a_cent(total, total_of(numerators), denominator.value())
 
   claim never panics except ["deep recursion"]
   claim result.size == numerators.size and result.sum() == total

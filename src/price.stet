@@ -1,5 +1,6 @@
 // An exact price per share. It's seldom a whole number of cents, so it's kept as a fraction.
 import big { Integer }
+import ./securities { BidPrice }
 
 pub const micros_per_cent = 10_000
 
@@ -15,6 +16,10 @@ pub fn Price.new(take micros: Integer, take shares: Integer) -> Price {
 }
 
 pub fn Price.zero() -> Price { Price(Integer.from_int(0), Integer.from_int(1)) }
+
+pub fn Price.given(price: BidPrice) -> Price {
+  Price(Integer.from_int(price.units), Integer.from_int(1))
+}
 
 pub spec fn Price.exceeds(self, other: Price) -> Bool {
   @micros.value() * other.shares.value() > other.micros.value() * @shares.value()

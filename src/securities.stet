@@ -6,6 +6,7 @@ pub type Amount = Money where it >= 0, "can't be negative"
 // Stock splits and penny warrants leave exercise prices with fractions of a cent.
 pub type PerShare = Decimal(6)
 pub type ExercisePrice = PerShare where it >= 0, "can't be negative"
+pub type BidPrice = PerShare where it >= 0, "can't be negative"
 
 pub type ShareCount = Int where it >= 1, "must be at least 1"
 

@@ -2,7 +2,9 @@
 part proofs/settlement
 
 import big { Integer }
-import ./cents { apportion_by_holder, is_rounded_by_holder, is_within_a_cent, total_of }
+import ./cents {
+  apportion_by_holder, is_nearest_cent, is_rounded_by_holder, is_within_a_cent, total_of,
+}
 import ./partition { is_partition }
 import ./price { Price, micros_per_cent }
 import ./ranks {
@@ -197,6 +199,33 @@ pub fn settle(securities: [Security], holders: [List<Int>], offer: Amount) -> Se
   Settlement { price, payments }
 }
 
+// What all the rows are due at a price, or none if that's above the largest amount.
+pub fn offer_at(securities: [Security], price: Price) -> Amount? {
+  var due = Integer.from_int(0)
+  for security in securities { due = due.add(due_at(security, price)) }
+  cents = due.div_rounded(price.shares.mul_int(micros_per_cent), :half_up)
+    else panic("a price has at least one share")
+  Money.units(try cents.to_int())
+}
+
+// Starts from the price, where `offer` is its `offer_at`. The holders share that offer, so each
+// gets their nearest cent unless the payments then wouldn't add up to it.
+pub fn settle_at(
+  securities: [Security],
+  holders: [List<Int>],
+  offer: Amount,
+  price: Price,
+) -> Settlement {
+  proved require is_partition(holders, securities.size)
+  proved require is_nearest_cent(
+    offer.units,
+    securities.sum(security => worth(security, price)),
+    10_000 * price.shares.value(),
+  )
+
+  Settlement { price, payments: pay_in_full(securities, holders, offer, price) }
+}
+
 fn pay_in_full(
   securities: [Security],
   holders: [List<Int>],
@@ -204,8 +233,11 @@ fn pay_in_full(
   price: Price,
 ) -> List<Payment> {
   proved require is_partition(holders, securities.size)
-  proved require securities.sum(security => worth(security, price))
-    == offer.units * 10_000 * price.shares.value()
+  proved require is_within_a_cent(
+    offer.units,
+    securities.sum(security => worth(security, price)),
+    10_000 * price.shares.value(),
+  )
   claim result.size == securities.size
     and result.sum(payment => payment.amount.units) == offer.units
   claim every i, security in securities { is_paid_in_full(security, result[i], price) }

@@ -1,4 +1,4 @@
-import ./securities { CappedPreference, PerShare, Preference, Rank, ShareCount }
+import ./securities { BidPrice, CappedPreference, PerShare, Preference, Rank, ShareCount }
 
 // Gives each security a holder of its own.
 fn settle_apart(securities: [Security], offer: Amount) -> Settlement {
@@ -122,6 +122,58 @@ test "the largest numbers don't overflow" {
   ]
   expect paid(securities, Money.units(most))
     == "sold 0.01, sold 0.01, lapsed 0.00, repaid 92233720368547758.05"
+}
+
+// The offer that a price makes, and each row's payment, where every row has a holder of its own.
+fn paid_at(securities: [Security], given: BidPrice) -> Text {
+  price = Price.given(given)
+  offer = offer_at(securities, price) else return "too large"
+  payments =
+    settle_at(securities, List.filled_by(securities.size, row => [row]), offer, price).payments
+  "{offer}: " + payments.map(payment => "{payment.outcome.label} {payment.amount}").join(", ")
+}
+
+test "a price of 0 covers the bonds and every preference" {
+  securities = [
+    Security.shares(9),
+    :options(1, 0),
+    :bond(1, 4),
+    preferred(1, 2, 2),
+    capped(1, 1, cap: 3),
+  ]
+  expect paid_at(securities, 0)
+    == "7.00: sold 0.00, lapsed 0.00, repaid 4.00, preference 2.00, participated 1.00"
+}
+
+test "a given price decides each outcome, even where the offer can't tell it from a threshold" {
+  securities = [Security.options(1, 5), :bond(1, 5), preferred(1, 5, 1), capped(1, 1, cap: 6)]
+  expect paid_at(securities, 5)
+    == "16.00: lapsed 0.00, repaid 5.00, preference 5.00, participated 6.00"
+  expect paid_at(securities, 5.000001)
+    == "16.00: exercised 0.00, converted 5.00, converted 5.00, capped 6.00"
+}
+
+test "a price's offer is to the nearest cent, and a half goes up" {
+  expect paid_at([:shares(1)], 1.004999) == "1.00: sold 1.00"
+  expect paid_at([:shares(1)], 1.005) == "1.01: sold 1.01"
+  expect paid_at([:shares(4), :shares(5)], 0.001) == "0.01: sold 0.00, sold 0.01"
+}
+
+test "where the holders' nearest cents wouldn't add up to the offer, those nearest a half give way" {
+  expect paid_at([:shares(1), :shares(1)], 1.005) == "2.01: sold 1.01, sold 1.00"
+  expect paid_at([:shares(7), :shares(6), :shares(8)], 0.001)
+    == "0.02: sold 0.01, sold 0.00, sold 0.01"
+  expect paid_at([:shares(3), :shares(4), :shares(2)], 0.001)
+    == "0.01: sold 0.00, sold 0.01, sold 0.00"
+}
+
+test "a price's offer may round down to the largest amount, and no higher" {
+  securities = [Security.shares(1), :bond(1, Money.units(Int.max_value()))]
+  expect paid_at(securities, 0.004999)
+    == "92233720368547758.07: sold 0.00, repaid 92233720368547758.07"
+  expect paid_at(securities, 0.005) == "too large"
+  expect paid_at(securities + [:bond(1, 0.01)], 0) == "too large"
+  expect paid_at([:shares(Int.max_value())], PerShare.units(Int.max_value())) == "too large"
 }
 
 // The model below works in whole cents, and small ones, so that thresholds often tie.
