@@ -10,11 +10,12 @@ import ./holders {
 import ./old_method { ThreePasses }
 import ./price { Price }
 import ./ranks { Shortfall, part_due, shortfall_of }
-import ./securities { Amount, Security }
+import ./securities { Amount, Bid, BidPrice, Security }
 import ./settlement { Settlement, is_rounded_in_full, is_rounded_short }
 import ./solver { worth }
 
 pub type Comparison {
+  pub readonly bid: Bid,
   pub readonly offer: Amount,
   pub readonly exact_price: Price,
   pub readonly old_price: F64,
@@ -94,27 +95,59 @@ pub fn Comparison.most_underpaid(self) -> Account? {
   @accounts.filter(account => account.excess() < 0).min_by(account => account.excess())
 }
 
-pub fn compare(table: CapTable, offer: Amount) -> Comparison {
+pub data TooLarge { price: BidPrice }
+
+pub TooLarge is Shown {
+  fn text(self) -> Text {
+    "at a price of {@price.text().with_commas().without_trailing_zeros()}, the offer would be too large"
+  }
+}
+
+pub fn offer_of(securities: [Security], bid: Bid) -> Amount {
+  match bid {
+    :total(offer) => offer
+    :per_share(price) => settlement.offer_at(securities, Price.given(price))
+      else fail TooLarge { price }
+  }
+}
+
+pub fn compare(table: CapTable, bid: Bid) -> Comparison {
   claim succeeds == (old_method.estimate returned _)
   claim if succeeds {
-    result.offer == offer and is_as_first_listed(result.accounts, table.holdings)
+    result.bid == bid and is_as_first_listed(result.accounts, table.holdings)
   }
+
+  claim if succeeds and bid is :total(given) { result.offer == given }
 
   // No holder gains or loses a cent by rounding, however many rows they have.
   claim if succeeds {
     every account in result.accounts {
-      is_paid_its_due(account.lines, result.exact_price, shortfall_of(table.securities(), offer))
+      is_paid_its_due(
+        account.lines,
+        result.exact_price,
+        shortfall_of(table.securities(), result.offer),
+      )
     }
   }
 
   // The old function is asked about the same deal.
   claim before ThreePasses.allocate(asked_securities, asked_offer) {
-    asked_securities == table.securities() and asked_offer == offer
+    asked_securities == table.securities() and match bid {
+      :total(given) => asked_offer == given
+      :per_share(given) =>
+        asked_offer == settlement.offer_at(table.securities(), Price.given(given))
+    }
   }
 
-  // What's due is what `settle` gives for this table and offer, whatever the old function returns.
+  // What's due is what's settled for this table and bid, whatever the old function returns.
   claim if succeeds {
-    exact = settlement.settle(table.securities(), rows_by_holder(table.holdings), offer)
+    rows = rows_by_holder(table.holdings)
+    exact = match bid {
+      :total(given) => settlement.settle(table.securities(), rows, given)
+      :per_share(given) =>
+        settlement.settle_at(table.securities(), rows, result.offer, Price.given(given))
+    }
+
     result.exact_price == exact.price and every old_method.estimate(_, _) returned estimate {
       identical(result.old_price, estimate.price)
         and is_by_holder(result.accounts, table.holdings, exact.payments, estimate.payments)
@@ -125,7 +158,12 @@ pub fn compare(table: CapTable, offer: Amount) -> Comparison {
 
   securities = table.securities()
   holders = rows_by_holder(table.holdings)
-  exact = settlement.settle(securities, holders, offer)
+  offer = offer_of(securities, bid)
+  exact = match bid {
+    :total(_) => settlement.settle(securities, holders, offer)
+    :per_share(price) => settlement.settle_at(securities, holders, offer, Price.given(price))
+  }
+
   estimate = old_method.estimate(securities, offer)
   accounts = accounts_of(holders, table.holdings, exact.payments, estimate.payments)
   prove every at, account in accounts {
@@ -141,5 +179,5 @@ pub fn compare(table: CapTable, offer: Amount) -> Comparison {
     )
   }
 
-  Comparison { offer, exact_price: exact.price, old_price: estimate.price, accounts }
+  Comparison { bid, offer, exact_price: exact.price, old_price: estimate.price, accounts }
 }

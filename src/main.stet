@@ -24,7 +24,7 @@ Options is cli.Cli {
 fn print_comparisons(table: CapTable, options: Options) {
   var summary = Summary()
   for offer in options.offers {
-    compared = comparison.compare(table, offer)
+    compared = comparison.compare(table, :total(offer))
     if not options.summary { Console.print(report.details(compared)) }
     summary.add(compared)
   }

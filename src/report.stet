@@ -71,7 +71,8 @@ pub fn details(comparison: Comparison) -> Text {
   rows.push(total_row("Total", "", comparison.due(), comparison.assigned()))
 
   price = comparison.exact_price
-  fraction = if price.micros.is_zero() { "" } else { " ({price.exact_text()})" }
+  needs_fraction = comparison.bid is :total(_) and not price.micros.is_zero()
+  fraction = if needs_fraction { " ({price.exact_text()})" } else { "" }
   "Offer {money(comparison.offer.units)}: exact price {price.rounded_text()}{fraction}, old price {old_price(comparison)}\n"
     + unicode.format_table(rows, [:left, :left, :left, :right, :left, :right, :right])
 }

@@ -9,7 +9,7 @@ const deal = """
   Ann,options,1,12.505,
   """
 
-fn compared(offer: Amount) -> Comparison { comparison.compare(CapTable.read(deal), offer) }
+fn compared(offer: Amount) -> Comparison { comparison.compare(CapTable.read(deal), :total(offer)) }
 
 test "the details have each row, and totals for a holder with several" {
   expect details(compared(25_000)) == """
@@ -23,6 +23,13 @@ test "the details have each row, and totals for a holder with several" {
     Total                                              25,000.00                 25,000.00                 none
 
     """
+}
+
+test "a price that was given is shown with no fraction" {
+  at_price = comparison.compare(CapTable.read(deal), :per_share(12.5))
+  expect details(at_price).lines()[0]
+    == "Offer 25,000.00: exact price 12.500000, old price 7.998801"
+  expect details(at_price).lines()[1..] == details(compared(25_000)).lines()[1..]
 }
 
 test "the summary has a row for each offer" {
