@@ -1,31 +1,55 @@
 // share-price [--summary] CAP_TABLE OFFER...
+// share-price [--summary] --per-share CAP_TABLE PRICE...
 import cli
 import io
 import system
 import ./cap_table { CapTable }
-import ./comparison
+import ./comparison { TooLarge }
+import ./old_method
 import ./report { Summary }
-import ./securities { Amount }
+import ./securities { Amount, Bid, BidPrice }
 
-type Offers = List<Amount> where it.size > 0
+type Numbers = List<Text> where it.size > 0
 
 // Works out a takeover's exact price per share, and shows where the old three-pass function is off.
 data Options {
   // a CSV file of holder,kind,shares,exercise_price,face_value[,preference,rank,cap]
   cap_table: cli.File,
-  offers: Offers,  // each total to be paid to all holders, such as 250000000 or 2.5e8
-  summary: Bool,   // print only the table with a line for each offer
+  numbers: Numbers,  // each total to be paid to all holders, such as 250000000 or 2.5e8
+  per_share: Bool,   // read each OFFER as a price per share, such as 14.50, and work out the total
+  summary: Bool,     // print only the table with a line for each offer
 }
 
 Options is cli.Cli {
-  cap_table as "CAP_TABLE", offers as "OFFER", summary as "-s --summary"
+  cap_table as "CAP_TABLE", numbers as "OFFER", summary as "-s --summary"
 }
 
-fn print_comparisons(table: CapTable, options: Options) {
+// The numbers are read in a second pass, once it's known which of these they are. Neither type can
+// hold all of the other's values.
+data Offers { offers: List<Amount> }
+data Prices { prices: List<BidPrice> }
+
+Offers is cli.Cli { offers as "OFFER" }
+Prices is cli.Cli { prices as "PRICE" }
+
+fn Options.bids(self) -> List<Bid> {
+  words = ["--"[..]] + @numbers.map(number => number[..])
+  if @per_share {
+    cli.parse<Prices>("share-price", words).prices.map(price => Bid.per_share(price))
+  } else {
+    cli.parse<Offers>("share-price", words).offers.map(offer => Bid.total(offer))
+  }
+}
+
+fn print_comparisons(table: CapTable, bids: [Bid], only_summary: Bool) {
+  // If any offer is too large, this fails before a table is printed.
+  securities = table.securities()
+  for bid in bids { _ = comparison.offer_of(securities, bid) }
+
   var summary = Summary()
-  for offer in options.offers {
-    compared = comparison.compare(table, :total(offer))
-    if not options.summary { Console.print(report.details(compared)) }
+  for bid in bids {
+    compared = comparison.compare(table, bid)
+    if not only_summary { Console.print(report.details(compared)) }
     summary.add(compared)
   }
 
@@ -38,8 +62,15 @@ fn stop(code: u8, message: Str) -> u8 {
 
 fn main() -> u8 {
   options = cli.read<Options>("share-price") catch e { return cli.report(e) }
+  bids = options.bids() catch e { return cli.report(e) }
   text = io.read_text(options.cap_table.path()) catch e { return stop(2, e.unquoted()) }
   table = CapTable.read(text) catch e { return stop(2, "{options.cap_table.text()}: {e}") }
-  print_comparisons(table, options) catch e { return stop(1, "{e}") }
+  print_comparisons(table, bids, options.summary) catch e {
+    return match e {
+      TooLarge(refusal) => stop(2, "{refusal}")
+      old_method.Failure(failure) => stop(1, "{failure}")
+    }
+  }
+
   0
 }

@@ -330,3 +330,40 @@ test "preferred shares with no rank column are refused" with scenarios {
     refused("deal.csv: preferred and participating rows need a rank, on line 3"),
   )
 }
+
+test "a price per share makes an offer, and is shown with no fraction" with scenarios {
+  printed = "{details}\n\n{summary}\n"
+  with_tool(() => {
+    expect run_command("--per-share deal 12.5 0")
+      == CommandResult { stdout: printed.replace(" (50,000 / 4,000)", "") }
+    expect run_command("deal 1.25e1 0 -s --per-share") == CommandResult { stdout: "{summary}\n" }
+  })
+}
+
+test "a bad price is refused before anything is printed" with scenarios {
+  with_tool(() => {
+    expect run_command("--per-share deal 1 -0.000001")
+      == refused("PRICE: can't be negative (see --help)")
+    for price in ["1.0000001", "1,000", "x", "--summary", "9223372036854.775808"] {
+      expect run_command("--per-share deal 1 -- {price}")
+        == refused("PRICE has to be a number with at most 6 decimal places (see --help)")
+    }
+
+    expect run_command("--per-share deal")
+      == refused("too few arguments for CAP_TABLE OFFER...: expected at least 2 (see --help)")
+  })
+}
+
+test "an offer may still be larger than any price" with scenarios {
+  with_tool(() => {
+    expect run_command("hostile 92233720368547758.07").stdout
+      .starts_with("Offer 92,233,720,368,547,758.07: ")
+  })
+}
+
+test "the help describes --per-share" with scenarios {
+  with_tool(() => {
+    help = run_command("--help").stdout.lines().map(line => copy line)
+    expect help.any(line => line.contains("--per-share") and line.contains("a price per share"))
+  })
+}
