@@ -1,5 +1,6 @@
 #!/usr/bin/env python3
 """Checks every figure that the built program prints against exact fractions, on random deals and a very large one."""
+import functools
 import math
 import os
 import random
@@ -19,6 +20,7 @@ import three_passes
 Row = namedtuple("Row", "holder kind shares exercise_price face_value preference rank cap", defaults=[""] * 5)
 
 
+@functools.cache
 def number(text):
     return Fraction(text.replace(",", "") or 0)
 
@@ -94,6 +96,26 @@ def in_cents(amounts, total):
     return cents
 
 
+def nearest_cent(amount):
+    return math.floor(amount * 100 + Fraction(1, 2))
+
+
+def at_price(rows, price):
+    """Returns the offer that a price makes, and each row's outcome and what it's due."""
+    dues = [(outcome, shares * price + cash) for outcome, shares, cash in (terms(row, price) for row in rows)]
+    return Fraction(nearest_cent(sum(due for _, due in dues)), 100), dues
+
+
+def in_nearest_cents(amounts, total):
+    """If the nearest cents don't add up, moves those that were rounded furthest, in favor of the first listed."""
+    cents = [nearest_cent(amount) for amount in amounts]
+    by_loss = sorted(range(len(cents)), key=lambda i: cents[i] - amounts[i] * 100)
+    missing = total - sum(cents)
+    for i in (by_loss if missing > 0 else by_loss[::-1])[: abs(missing)]:
+        cents[i] += 1 if missing > 0 else -1
+    return cents
+
+
 def old_answer(rows, offer):
     """Returns the old price, and each row's old outcome and payment in cents."""
     holdings = [
@@ -140,16 +162,20 @@ def furthest_off(errors):
     return f"{name} ({money(error)})" if error > 0 else "nobody"
 
 
-def expected(rows, offer):
-    """Returns the exact price, and the cells of an offer's table and of its row in the summary."""
-    price, dues = exact(rows, offer)
+def expected(rows, bid, is_price):
+    """Returns the exact price, and the cells of a bid's table and of its row in the summary."""
+    if is_price:
+        price, (offer, dues) = bid, at_price(rows, bid)
+    else:
+        offer, (price, dues) = bid, exact(rows, bid)
     old_price, old = old_answer(rows, offer)
 
     by_holder = {}
     for i, row in enumerate(rows):
         by_holder.setdefault(row.holder.lower(), []).append(i)
 
-    totals = in_cents([sum(dues[i][1] for i in own) for own in by_holder.values()], int(offer * 100))
+    round_totals = in_nearest_cents if is_price else in_cents
+    totals = round_totals([sum(dues[i][1] for i in own) for own in by_holder.values()], int(offer * 100))
 
     table, excesses = [], []
     for own, total in zip(by_holder.values(), totals):
@@ -182,12 +208,15 @@ def expect_cells(line, cells):
     assert re.split(r"  +", line.strip()) == cells, f"printed {line!r}, and expected {cells}"
 
 
-def check_offer(rows, offer, section, summary_line):
-    price, table, summary = expected(rows, offer)
+def check_bid(rows, bid, is_price, section, summary_line):
+    price, table, summary = expected(rows, bid, is_price)
     heading, _, *lines = section.split("\n")
     shown = re.fullmatch(r"Offer (\S+): exact price (\S+)(?: \((\S+) / (\S+)\))?, old price (\S+)", heading)
     assert [shown[1], shown[2], shown[5]] == summary[:3], f"printed {heading!r}, and expected {summary[:3]}"
-    assert price == (number(shown[3]) / number(shown[4]) if shown[3] else 0), heading
+    if is_price:
+        assert price == number(shown[2]) and not shown[3], heading
+    else:
+        assert price == (number(shown[3]) / number(shown[4]) if shown[3] else 0), heading
     assert not shown[4] or number(shown[4]) == sum(terms(row, price)[1] for row in rows), heading
 
     for line, cells in zip(lines, table, strict=True):
@@ -195,13 +224,26 @@ def check_offer(rows, offer, section, summary_line):
     expect_cells(summary_line, summary)
 
 
-def check(rows, offers):
+def check(rows, bids, is_price=False):
     width = 8 if any(row.preference for row in rows) else 5
     Path("deal.csv").write_text("\n".join(",".join(map(str, row[:width])) for row in [Row._fields, *rows]))
-    printed = subprocess.check_output([os.environ["PROGRAM"], "deal.csv", *offers], text=True)
+    options = ["--per-share"] if is_price else []
+    printed = subprocess.check_output([os.environ["PROGRAM"], *options, "deal.csv", *bids], text=True)
     *sections, summary = printed.split("\n\n")
-    for offer, section, summary_line in zip(offers, sections, summary.splitlines()[1:], strict=True):
-        check_offer(rows, number(offer), section, summary_line)
+    for bid, section, summary_line in zip(bids, sections, summary.splitlines()[1:], strict=True):
+        check_bid(rows, number(bid), is_price, section, summary_line)
+
+
+def check_prices(rows, prices):
+    """Checks the tables of the prices whose offers fit, and that the lowest of the others stops them all."""
+    fits = {price: at_price(rows, number(price))[0] * 100 < 2**63 for price in prices}
+    accepted = [price for price in prices if fits[price]]
+    check(rows, accepted, is_price=True)
+
+    if too_high := [price for price in prices if not fits[price]]:
+        command = [os.environ["PROGRAM"], "--per-share", "deal.csv", *accepted, min(too_high, key=number)]
+        run = subprocess.run(command, capture_output=True, text=True)
+        assert (run.returncode, run.stdout) == (2, "") and "too large" in run.stderr, run
 
 
 def decimal_below(limit, places):
@@ -235,13 +277,23 @@ def with_preferred_rows(deal, size, limit, ranks):
     return rows
 
 
-def offers_at_thresholds(rows):
-    """Returns the offers within a cent or two of where a row's outcome changes."""
+def thresholds(rows):
+    """Returns the prices at which a row's outcome changes."""
     prices = [number(row.exercise_price) + number(row.face_value) / row.shares for row in rows]
     for row in rows:
         preference, cap = number(row.preference), number(row.cap)
         prices += [amount / row.shares for amount in [preference, cap, cap - preference] if amount > 0]
+    return prices
 
+
+def prices_at_thresholds(rows):
+    micros = {math.floor(price * 10**6) + step for price in thresholds(rows) for step in [-1, 0, 1]}
+    return [fixed(units, 6).replace(",", "") for units in sorted(micros) if 0 <= units < 2**63]
+
+
+def offers_at_thresholds(rows):
+    """Returns the offers within a cent or two of where a row's outcome changes."""
+    prices = thresholds(rows)
     totals = [sum(shares * price + cash for _, shares, cash in (terms(row, price) for row in rows)) for price in prices]
     totals += [sum(owed(other) for other in rows if rank(other) <= rank(row)) for row in rows]
     offers = {math.floor(total * 100) + step for total in totals for step in [-1, 0, 1, 2]}
@@ -293,3 +345,18 @@ check([extremes[0], senior._replace(preference="0.01"), Row("Bo", "preferred", m
 
 # The first offer runs out among tens of thousands of ranks, and the second covers them all.
 check(with_preferred_rows(random_deal(20_000, 10_000), 80_000, 10_000, range(1, most)), ["2000000", "10000000"])
+
+# Prices per share. Those in tenths of a cent leave halves and ties, whose nearest cents often don't add up.
+for limit in [3, 4, 1000, 10**7, 9 * 10**14] * 4:
+    prices = [decimal_below(2**bits, 6) for bits in range(1, 64, 2)] + [decimal_below(100, 3) for _ in range(20)]
+    deal = with_preferred_rows(random_deal(random.randrange(1, 9), limit), random.randrange(1, 9), limit, [1, 2, most])
+    check_prices(deal, prices + prices_at_thresholds(deal))
+
+highest = "9223372036854.775807"
+check_prices(extremes[:2], ["0", highest])
+check_prices(extremes, ["0", "0.004999", "0.005", highest])
+
+# Each holder's nearest cent would come to 10.00 more than the first offer, and 8.00 less than the second.
+check_prices([Row(f"Holder {i}", "shares", 1) for i in range(2000)], ["1.005", "1.004"])
+
+check_prices(with_preferred_rows(random_deal(50_000, 10_000), 50_000, 10_000, range(1, most)), ["0.012345"])
