@@ -15,6 +15,13 @@ pub spec fn is_nearest_cent(cents: Int, numerator: Int, denominator: Int) -> Boo
   2 * numerator - denominator < 2 * cents * denominator <= 2 * numerator + denominator
 }
 
+pub spec fn nearest_cent(numerator: Int, denominator: Int) -> Int {
+  require denominator > 0
+  claim is_nearest_cent(result, numerator, denominator)
+
+  (2 * numerator + denominator).floor_div(2 * denominator)
+}
+
 // True if whoever was rounded up would have lost more by rounding down than whoever was rounded
 // down, or as much and came first. A gain is what was paid less what was due, where `cent` is one
 // cent.
@@ -112,7 +119,7 @@ pub fn apportion_by_holder(
   cents
 }
 
-fn add_up(numbers: [Integer]) -> Integer {
+pub fn add_up(numbers: [Integer]) -> Integer {
   claim result.value() == total_of(numbers)
 
   var sum = Integer.from_int(0)

@@ -11,7 +11,7 @@ import ./old_method { ThreePasses }
 import ./price { Price }
 import ./ranks { Shortfall, part_due, shortfall_of }
 import ./securities { Amount, Bid, BidPrice, Security }
-import ./settlement { Settlement, is_rounded_in_full, is_rounded_short }
+import ./settlement { Settlement, is_rounded_in_full, is_rounded_short, total_at }
 import ./solver { worth }
 
 pub type Comparison {
@@ -103,7 +103,18 @@ pub TooLarge is Shown {
   }
 }
 
+// The offer that a bid makes, in cents.
+spec fn cents_bid(securities: [Security], bid: Bid) -> Int {
+  match bid {
+    :total(offer) => offer.units
+    :per_share(price) => total_at(securities, Price.given(price))
+  }
+}
+
 pub fn offer_of(securities: [Security], bid: Bid) -> Amount {
+  claim fails == (cents_bid(securities, bid) > Int.max_value())
+  claim if succeeds { result.units == cents_bid(securities, bid) }
+
   match bid {
     :total(offer) => offer
     :per_share(price) => settlement.offer_at(securities, Price.given(price))
@@ -117,7 +128,13 @@ pub fn compare(table: CapTable, bid: Bid) -> Comparison {
     result.bid == bid and is_as_first_listed(result.accounts, table.holdings)
   }
 
-  claim if succeeds and bid is :total(given) { result.offer == given }
+  claim if succeeds { result.offer.units == cents_bid(table.securities(), bid) }
+  claim (fails TooLarge) == (cents_bid(table.securities(), bid) > Int.max_value())
+
+  // A price that was given is never worked back from its offer.
+  claim if succeeds and bid is :per_share(given) {
+    result.exact_price.micros.value() == given.units and result.exact_price.shares.value() == 1
+  }
 
   // No holder gains or loses a cent by rounding, however many rows they have.
   claim if succeeds {
@@ -132,11 +149,8 @@ pub fn compare(table: CapTable, bid: Bid) -> Comparison {
 
   // The old function is asked about the same deal.
   claim before ThreePasses.allocate(asked_securities, asked_offer) {
-    asked_securities == table.securities() and match bid {
-      :total(given) => asked_offer == given
-      :per_share(given) =>
-        asked_offer == settlement.offer_at(table.securities(), Price.given(given))
-    }
+    asked_securities == table.securities()
+      and asked_offer.units == cents_bid(table.securities(), bid)
   }
 
   // What's due is what's settled for this table and bid, whatever the old function returns.

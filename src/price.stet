@@ -18,6 +18,8 @@ pub fn Price.new(take micros: Integer, take shares: Integer) -> Price {
 pub fn Price.zero() -> Price { Price(Integer.from_int(0), Integer.from_int(1)) }
 
 pub fn Price.given(price: BidPrice) -> Price {
+  claim result.micros.value() == price.units and result.shares.value() == 1
+
   Price(Integer.from_int(price.units), Integer.from_int(1))
 }
 

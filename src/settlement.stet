@@ -3,7 +3,8 @@ part proofs/settlement
 
 import big { Integer }
 import ./cents {
-  apportion_by_holder, is_nearest_cent, is_rounded_by_holder, is_within_a_cent, total_of,
+  add_up, apportion_by_holder, holders_get_nearest, is_nearest_cent, is_rounded_by_holder,
+  is_within_a_cent, nearest_cent, total_of,
 }
 import ./partition { is_partition }
 import ./price { Price, micros_per_cent }
@@ -199,12 +200,23 @@ pub fn settle(securities: [Security], holders: [List<Int>], offer: Amount) -> Se
   Settlement { price, payments }
 }
 
-// What all the rows are due at a price, or none if that's above the largest amount.
+// What these securities are due together at a price, to the nearest cent.
+pub spec fn total_at(securities: [Security], price: Price) -> Int {
+  nearest_cent(securities.sum(security => worth(security, price)), 10_000 * price.shares.value())
+}
+
+// The offer that a price makes, or none if that's above the largest amount.
 pub fn offer_at(securities: [Security], price: Price) -> Amount? {
-  var due = Integer.from_int(0)
-  for security in securities { due = due.add(due_at(security, price)) }
+  claim never panics except ["deep recursion"]
+  claim (result is none) == (total_at(securities, price) > Int.max_value())
+  claim if result is some(offer) { offer.units == total_at(securities, price) }
+
+  due = add_up(securities.map(security => due_at(security, price)))
+  prove due.value() == securities.sum(security => worth(security, price)) and due.value() >= 0
   cents = due.div_rounded(price.shares.mul_int(micros_per_cent), :half_up)
     else panic("a price has at least one share")
+  prove is_nearest_cent(cents.value(), due.value(), 10_000 * price.shares.value())
+  prove cents.value() == total_at(securities, price) and cents.value() >= 0
   Money.units(try cents.to_int())
 }
 
@@ -217,13 +229,32 @@ pub fn settle_at(
   price: Price,
 ) -> Settlement {
   proved require is_partition(holders, securities.size)
-  proved require is_nearest_cent(
-    offer.units,
-    securities.sum(security => worth(security, price)),
-    10_000 * price.shares.value(),
-  )
+  proved require offer.units == total_at(securities, price)
 
-  Settlement { price, payments: pay_in_full(securities, holders, offer, price) }
+  claim never panics except ["deep recursion"]
+  claim result.price == price and result.payments.size == securities.size
+  claim result.payments.sum(payment => payment.amount.units) == offer.units
+  claim every i, security in securities { is_paid_in_full(security, result.payments[i], price) }
+  claim is_rounded_in_full(securities, holders, result.payments, price)
+
+  // Each holder gets their nearest cent, whenever those add up to the offer.
+  claim if holders.sum(rows => total_at(rows.map(row => securities[row]), price)) == offer.units {
+    every rows in holders {
+      rows.sum(row => result.payments[row].amount.units)
+        == total_at(rows.map(row => securities[row]), price)
+    }
+  }
+
+  // However low the price, no bond or preference is short.
+  claim offer.units >= total_owed(securities)
+  claim every i, security in securities {
+    result.payments[i].amount >= security.owed()
+      and is_fair_to_preferred(security, result.payments[i], price)
+  }
+
+  payments = pay_in_full(securities, holders, offer, price)
+  proof nearest_if_they_add_up(securities, holders, payments, price)
+  Settlement { price, payments }
 }
 
 fn pay_in_full(

@@ -82,3 +82,73 @@ pub proof fn gains_add_up(rows: [Int], gains: [Int], paid: [Int], due: [Int], ce
 
   if rows.size > 0 { gains_add_up(rows[..rows.size - 1], gains, paid, due, cent) }
 }
+
+// If the holders' nearest cents add up to what's paid, those are what they get.
+pub proof fn holders_get_nearest(
+  holders: [List<Int>],
+  gains: [Int],
+  paid: [Int],
+  due: [Int],
+  cent: Int,
+) {
+  require cent > 0, paid.size == gains.size, due.size == gains.size
+  require every row, gain in gains { gain == paid[row] * cent - due[row] }
+  require is_rounded_by_holder(gains, holders, cent)
+  require holders.sum(rows => nearest_cent(rows.sum(row => due[row]), cent)) == paid.sum()
+  claim every rows in holders {
+    rows.sum(row => paid[row]) == nearest_cent(rows.sum(row => due[row]), cent)
+  }
+
+  subtotals_add_up(holders, paid)
+  prove every rows in holders {
+    rows.sum(row => gains[row]) == rows.sum(row => paid[row]) * cent - rows.sum(row => due[row])
+  } by {
+    gains_add_up(rows, gains, paid, due, cent)
+  }
+
+  fair_is_nearest(
+    holders.map(rows => rows.sum(row => gains[row])),
+    holders.map(rows => rows.sum(row => paid[row])),
+    holders.map(rows => rows.sum(row => due[row])),
+    holders.map(rows => nearest_cent(rows.sum(row => due[row]), cent)),
+    cent,
+  )
+}
+
+// One amount could only be paid more than its nearest cent if another were paid less, and the
+// second would have had the better right to that cent.
+proof fn fair_is_nearest(gains: [Int], paid: [Int], due: [Int], nearest: [Int], cent: Int) {
+  require cent > 0, paid.size == gains.size, due.size == gains.size, nearest.size == gains.size
+  require every i, gain in gains {
+    gain == paid[i] * cent - due[i]
+      and -cent < gain < cent
+      and is_nearest_cent(nearest[i], due[i], cent)
+  }
+
+  require is_fairly_rounded(gains, cent), paid.sum() == nearest.sum()
+  claim paid == nearest
+
+  prove every i, gain in gains {
+    if paid[i] > nearest[i] { 2 * gain > cent }
+  }
+
+  prove every i, gain in gains {
+    if paid[i] < nearest[i] { 2 * gain <= -cent }
+  }
+
+  if every i, cents in paid { cents <= nearest[i] } {
+    same_if_none_is_more(paid, nearest)
+  } else {
+    same_if_none_is_more(nearest, paid)
+  }
+}
+
+proof fn same_if_none_is_more(low: [Int], high: [Int]) {
+  require low.size == high.size, every i, amount in low { amount <= high[i] }
+  claim low.sum() <= high.sum()
+  claim if low.sum() == high.sum() { low == high }
+
+  if low.size > 0 {
+    same_if_none_is_more(low[..low.size - 1], high[..high.size - 1])
+  }
+}
