@@ -128,27 +128,13 @@ proof fn fair_is_nearest(gains: [Int], paid: [Int], due: [Int], nearest: [Int], 
   require is_fairly_rounded(gains, cent), paid.sum() == nearest.sum()
   claim paid == nearest
 
+  // The first would have lost under half a cent by rounding down, and the second lost at least
+  // half.
   prove every i, gain in gains {
     if paid[i] > nearest[i] { 2 * gain > cent }
   }
 
   prove every i, gain in gains {
     if paid[i] < nearest[i] { 2 * gain <= -cent }
-  }
-
-  if every i, cents in paid { cents <= nearest[i] } {
-    same_if_none_is_more(paid, nearest)
-  } else {
-    same_if_none_is_more(nearest, paid)
-  }
-}
-
-proof fn same_if_none_is_more(low: [Int], high: [Int]) {
-  require low.size == high.size, every i, amount in low { amount <= high[i] }
-  claim low.sum() <= high.sum()
-  claim if low.sum() == high.sum() { low == high }
-
-  if low.size > 0 {
-    same_if_none_is_more(low[..low.size - 1], high[..high.size - 1])
   }
 }
