@@ -22,7 +22,7 @@
    assigned less what's really due.
 8. With `--per-share`, the price shown is the one that was given, and every outcome is decided at
    just that price.
-9. An offer's tables are the same as they were before `--per-share` was added.
+9. Without `--per-share`, every table prints exactly as it did before that option was added.
 
 ## Other rules
 - A cap table needs at least one row of ordinary shares.

@@ -45,8 +45,36 @@ each payment by itself, so it can be a cent off on a row even when its price is 
     300,000,000.00    20.703125  20.695876      85,974.67   85,974.68  Later staff (74,579.04)      Founders (42,479.90)
 
 It exits with 2 for a bad command line or cap table, with 1 if the old function fails, and with 101
-if its output can't be written. One offer on 100,000 rows takes about a second, or a second and
-a half if they all have caps.
+if its output can't be written. One offer or price on 100,000 rows takes about a second, or a second
+and a half if they all have caps.
+
+## Starting from a price per share
+With `--per-share`, each number is a price per share, and the command works out what the whole deal
+costs. A price can't be negative, and has up to 6 decimal places. `--summary` works here too.
+
+    $ tmp/main --per-share examples/deal.csv 14.50
+    Offer 201,750,000.00: exact price 14.500000, old price 14.481488
+    Holder       Holding                                    Outcome           Payment  Old outcome     Old payment              Old error
+    Founders     6,000,000 shares                           sold        87,000,000.00  sold          86,888,926.59  111,073.41 too little
+    Founders     500,000 options at 2.5                     exercised    6,000,000.00  exercised      6,001,110.73      1,110.73 too much
+    Founders     in all                                                 93,000,000.00                92,890,037.32  109,962.68 too little
+    Investors    4,000,000 shares                           sold        58,000,000.00  sold          57,925,951.06   74,048.94 too little
+    Early staff  1,500,000 options at 4                     exercised   15,750,000.00  exercised     15,771,992.53     21,992.53 too much
+    Later staff  2,000,000 options at 12                    exercised    5,000,000.00  exercised      5,162,019.08    162,019.08 too much
+    Harbor Fund  bond of 30,000,000.00 or 2,000,000 shares  repaid      30,000,000.00  repaid        30,000,000.00                   none
+    Total                                                              201,750,000.00               201,749,999.99        0.01 too little
+
+             Offer  Exact price  Old price    Too much  Too little  Most overpaid             Most underpaid
+    201,750,000.00    14.500000  14.481488  184,011.61  184,011.62  Later staff (162,019.08)  Founders (109,962.68)
+
+Each row has its usual outcome at just that price, and the bonds and preferences are all covered,
+even at 0. The offer is what the rows are due together, to the nearest cent, with a half going up.
+The old function is given that offer. If any price makes an offer above 92,233,720,368,547,758.07,
+the command prints no tables, says that the offer would be too large, and exits with 2.
+
+Each holder is paid to the nearest cent too, unless the payments then wouldn't add up to the offer.
+In that case those nearest to half a cent are rounded the other way, until they do. Two holders of
+one share each, at 1.005, make an offer of 2.01, and are paid 1.01 and 1.00.
 
 ## The cap table
 It's a CSV file with these columns and `holder`. A holder may have several rows. The last three
@@ -116,13 +144,14 @@ The first offer here runs out in rank 2, and the second takes Series B to its ca
 
 ## What's proved
 The proofs start from a cap table that has been read and accepted, and stop at the figures that are
-handed over to be printed. They hold for every such table and every offer.
+handed over to be printed. They hold for every such table and every offer or price.
 
 Of the exact answer:
 - The payments add up to the offer, to the cent. None is negative, and no number overflows on the way.
 - An option is exercised just when the exact price is above its exercise price. Otherwise it gets nothing.
 - If the offer covers the bonds and every preference:
-  - What everyone is due at the exact price comes to the offer with no rounding, and no other price does that.
+  - Unless the price was given, what everyone is due at it comes to the offer with no rounding, and no
+    other price does that.
   - A bond is converted if its shares are worth more than its face value, and is paid for those shares
     alone. Otherwise it's paid exactly its face value.
   - A `preferred` or `participating` row has the outcome in the table above, and is due what that says.
@@ -136,6 +165,12 @@ Of the exact answer:
   holder's go to their rows that would. Whichever is listed first wins a tie.
 - No rank is paid while any bond or row of an earlier rank gets less than it's owed, and no ordinary
   share or option is paid while any bond or preferred row of either kind does.
+
+With `--per-share`, also:
+- The exact price is the one that was given, so every outcome above is decided at that price.
+- The offer is what all the rows are due, to the nearest cent, with a half going up. It covers the
+  bonds and every preference, and is refused as too large just when it's above the largest amount.
+- Each holder is paid their nearest cent, with a half going up, whenever those add up to the offer.
 
 Of the comparison, whatever the old function returns:
 - The Python is handed the same securities and offer, and its answer changes neither the exact price
@@ -155,21 +190,25 @@ Of the comparison, whatever the old function returns:
 
 ## What's only tested
 - Reading the CSV and the command line.
+- That an offer that's too large stops the tables of all the other prices, and exits with 2.
 - Which names are the same holder. The proofs take that from the library's `unicode.name_key`.
 - The printing: which figure goes in which column, rounding the prices, and the words "too much"
   and "too little". That includes the error on an "in all" or "Total" line, which is worked out there.
-- That the price's fraction is over just the shares that take part. Its value is proved.
+- That the price's fraction is over just the shares that take part, and is left out for a price that
+  was given. Its value is proved.
 - All of the Python, which runs in a sandbox. That includes converting to and from its floats, and
   giving the old function preferred rows as ordinary shares.
 
 test/reference.py checks every figure that the built program prints against a separate solution in
-exact fractions, on random deals, offers beside each threshold and rank, and 100,000 rows. It gets the
-old figures by calling the old function, which test/analysts.py pins to cases worked by hand.
+exact fractions, on random deals, offers beside each threshold and rank, prices beside each threshold,
+and 100,000 rows. It gets the old figures by calling the old function, which test/analysts.py pins to
+cases worked by hand.
 test/readme.py runs the examples on this page.
 
 ## Where things are
 - analysts/three_passes.py is the old function, and src/old_method.stet and .py call it.
-- src/solver.stet finds the price, src/cents.stet rounds, and src/settlement.stet pays each row.
+- src/solver.stet finds the price, src/cents.stet rounds, and src/settlement.stet pays each row and
+  works out a price's offer.
 - src/ranks.stet finds the rank at which an offer runs out.
 - src/holders.stet gathers each holder's rows, and src/partition.stet says that none is lost or shared.
 - src/comparison.stet compares the two answers, and src/report.stet lays them out.
