@@ -146,23 +146,28 @@ The first offer here runs out in rank 2, and the second takes Series B to its ca
 The proofs start from a cap table that has been read and accepted, and stop at the figures that are
 handed over to be printed. They hold for every such table and every offer or price.
 
+In this section "the exact price" and what's "due" are unrounded, and a payment is in whole cents. So
+an option at 10 can be exercised at a price that's printed as 10.000000.
+
 Of the exact answer:
 - The payments add up to the offer, to the cent. None is negative, and no number overflows on the way.
 - An option is exercised just when the exact price is above its exercise price. Otherwise it gets nothing.
 - If the offer covers the bonds and every preference:
-  - Unless the price was given, what everyone is due at it comes to the offer with no rounding, and no
-    other price does that.
+  - What everyone is due at the exact price adds up to just the offer, and no other price does that.
+    With `--per-share` the offer is rounded instead, as described below.
   - A bond is converted if its shares are worth more than its face value, and is paid for those shares
     alone. Otherwise it's paid exactly its face value.
   - A `preferred` or `participating` row has the outcome in the table above, and is due what that says.
   - No such row is due less than its preference or its share value. One that converts is paid for its
     shares alone, and one that doesn't is never paid above its cap, even by rounding.
   - Each row's payment is less than a cent from what it's due.
-- If it doesn't, the price is 0. The bonds and ranks that are covered get exactly what they're owed.
-  Those that are short share what's left by face value or preference, each row to within a cent.
+- If it doesn't, the price is 0. The bonds, and then each rank in turn, get exactly what they're owed
+  until the money runs out. The bonds or the rank where it runs out share what's left by face value or
+  preference, each row to within a cent. Later ranks get nothing.
 - Either way, each holder's total is less than a cent from what they're due, however many rows they have.
-- The spare cents go to the holders whose totals would lose the most by rounding down, and each
-  holder's go to their rows that would. Whichever is listed first wins a tie.
+- Each holder's total is rounded down, and the cents left over go, one each, to the holders who lost
+  the most by that. A holder's total is shared among their rows in the same way. The first listed wins
+  a tie.
 - No rank is paid while any bond or row of an earlier rank gets less than it's owed, and no ordinary
   share or option is paid while any bond or preferred row of either kind does.
 
@@ -173,13 +178,14 @@ With `--per-share`, also:
 - Each holder is paid their nearest cent, with a half going up, whenever those add up to the offer.
 
 Of the comparison, whatever the old function returns:
-- The Python is handed the same securities and offer, and its answer changes neither the exact price
-  nor any payment that's due. If it gives one payment a row, that answer is used unchanged.
-- Each row's payment, and the old function's for that row, go to that row's holder, once, and to
-  nobody else. Holders come in the order of their first rows, and are named as they are there.
+- The Python is handed the same rows and offer, and its answer changes neither the exact price nor any
+  exact payment. If it gives one payment a row, those are used unchanged as the old payments.
+- Each row's exact and old payments go to that row's holder, once, and to nobody else. Holders come in
+  the order of their first rows, and are named as they are there.
 - The holders' totals add up to the offer, and their old totals add up to all that the old function assigned.
-- A row's or a holder's error is what was assigned less what's due. "Too much" adds up the holders'
-  errors above zero, and "too little" those below. The first less the second is the old total less the offer.
+- A row's or a holder's error is the old payment less the exact payment, both in whole cents. "Too
+  much" adds up the holders' errors above zero, and "too little" those below. The gap between those
+  two is just what the old function paid out above or below the offer.
 - The most overpaid holder has the largest error above zero, and the most underpaid the largest
   below. The first listed wins a tie, and nobody is named only if nobody is off in that direction.
 
@@ -189,7 +195,10 @@ Of the comparison, whatever the old function returns:
   too large for that, the command would panic, and not print a wrong sum.
 
 ## What's only tested
-- Reading the CSV and the command line.
+- Reading the CSV and the command line. A column with an unknown heading is ignored, so caps under a
+  heading such as `Cap ($)` are lost, and the proofs then take those rows to have no cap.
+- That every accepted table and offer gets a comparison. The proofs say that its figures are right
+  when there is one.
 - That an offer that's too large stops the tables of all the other prices, and exits with 2.
 - Which names are the same holder. The proofs take that from the library's `unicode.name_key`.
 - The printing: which figure goes in which column, rounding the prices, and the words "too much"
