@@ -584,3 +584,19 @@ test "a price with seven decimal places is refused" with scenarios {
     refused("PRICE has to be a number with at most 6 decimal places (see --help)"),
   )
 }
+
+test "a cap under another heading is refused, and not lost" with scenarios {
+  deal = """
+    holder,kind,shares,exercise_price,face_value,preference,rank,Cap ($)
+    Founders,shares,6000000,,,,,
+    Staff,options,1500000,1.25,,,,
+    Seed Fund,preferred,2000000,,,2000000,2,
+    Series A,preferred,1000000,,,12000000,2,
+    Series B,participating,2500000,,,20000000,1,40000000
+    """
+  expect_run(
+    deal,
+    "deal.csv 1.5e8",
+    refused("deal.csv: participating rows need a cap column, even an empty one, on line 6"),
+  )
+}
