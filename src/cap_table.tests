@@ -132,26 +132,8 @@ test "a stray quote is refused" {
   }
 }
 
-table Piece | text: Str {
-  letter    | "x"
-  space     | " "
-  comma     | ","
-  quote     | "\""
-  line_feed | "\n"
-  cr_lf     | "\r\n"
-}
-
-// Names are made of the characters that could make a row run into the next one, or vanish.
-test "any holdings that are written out are read back" (
-  first: ShareCount,
-  others: List<(List<Piece>, Security)>,
-) {
-  holdings = [Holding { holder: "Ann", security: :shares(first) }]
-    + others.map(((pieces, security)) => Holding {
-      holder: "<{pieces.map(piece => piece.text).join("")}>",
-      security,
-    })
-
+// Writes the rows that go below `full_header`.
+fn rows_of(holdings: [Holding]) -> Text {
   var writer = csv.Writer.for_programs(',')
   for holding in holdings {
     terms: List<Text> = match holding.security {
@@ -172,7 +154,30 @@ test "any holdings that are written out are read back" (
     writer.write_row([holding.holder] + terms)
   }
 
-  expect CapTable.read(full_header + writer.take_text()).holdings == holdings
+  writer.take_text()
+}
+
+table Piece | text: Str {
+  letter    | "x"
+  space     | " "
+  comma     | ","
+  quote     | "\""
+  line_feed | "\n"
+  cr_lf     | "\r\n"
+}
+
+// Names are made of the characters that could make a row run into the next one, or vanish.
+test "any holdings that are written out are read back" (
+  first: ShareCount,
+  others: List<(List<Piece>, Security)>,
+) {
+  holdings = [Holding { holder: "Ann", security: :shares(first) }]
+    + others.map(((pieces, security)) => Holding {
+      holder: "<{pieces.map(piece => piece.text).join("")}>",
+      security,
+    })
+
+  expect CapTable.read(full_header + rows_of(holdings)).holdings == holdings
 }
 
 test "an exercise price with too many places is refused" {
@@ -278,4 +283,16 @@ test "preferred shares don't stand in for ordinary ones" {
   expect CapTable.read(
     "{full_header}Bo,{each("preferred", "participating")},1,,,5,1,\n"
   ) fails NoShares {}
+}
+
+// A table may be refused for a heading, but it's never read as a different deal.
+test "no term of a holding is lost when its column has another heading" (others: List<Security>) {
+  holdings = [Holding { holder: "Ann", security: :shares(1) }]
+    + others.map(security => Holding { holder: "Bo", security })
+  var headings = full_header.trim().split(',').map(heading => copy heading)
+  column = each(0..8)
+  headings[column] = each("{headings[column]} ($)", "")
+
+  table = CapTable.read("{headings.join(",")}\n{rows_of(holdings)}") catch _ { return }
+  expect table.holdings == holdings
 }
