@@ -22,7 +22,7 @@
    assigned less what's really due.
 8. With `--per-share`, the price shown is the one that was given, and every outcome is decided at
    just that price.
-9. Without `--per-share`, every table prints exactly as it did before that option was added.
+9. A table prints exactly as it always has, unless it's one that README.md says is refused.
 
 ## Other rules
 - A cap table needs at least one row of ordinary shares.

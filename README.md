@@ -78,8 +78,8 @@ one share each, at 1.005, make an offer of 2.01, and are paid 1.01 and 1.00.
 
 ## The cap table
 It's a CSV file with these columns and `holder`. A holder may have several rows. The last three
-columns may be left out, and then count as empty. An `exercise_price` has up to 6 decimal places, and
-the other amounts up to 2.
+columns may be left out, and then count as empty, but a table with a `participating` row needs a `cap`
+column, even an empty one. An `exercise_price` has up to 6 decimal places, and the other amounts up to 2.
 
 | `kind` | `shares` | `exercise_price` | `face_value` | `preference` | `rank` | `cap` |
 |-|-|-|-|-|-|-|
@@ -195,8 +195,7 @@ Of the comparison, whatever the old function returns:
   too large for that, the command would panic, and not print a wrong sum.
 
 ## What's only tested
-- Reading the CSV and the command line. A column with an unknown heading is ignored, so caps under a
-  heading such as `Cap ($)` are lost, and the proofs then take those rows to have no cap.
+- Reading the CSV and the command line, and refusing what's wrong in them.
 - That every accepted table and offer gets a comparison. The proofs say that its figures are right
   when there is one.
 - That an offer that's too large stops the tables of all the other prices, and exits with 2.

@@ -31,6 +31,7 @@ pub table Mistake      | message: Str {
   stray_rank           | "only preferred and participating rows take a rank"
   stray_cap            | "only participating rows take a cap"
   low_cap              | "the cap can't be less than the preference"
+  no_cap_column        | "participating rows need a cap column, even an empty one"
 }
 
 pub data BadRow { line: Size, mistake: Mistake }
@@ -125,6 +126,12 @@ pub fn CapTable.read(text: Str) -> CapTable {
   while reader.next() {
     row = reader.decode<Row>(csv.RecordOptions { allow_missing: ["preference", "rank", "cap"] })
     holding = row.holding() catch mistake { fail BadRow { line: reader.line, mistake } }
+
+    // A cap is optional, so nothing else would show that it was under another heading.
+    if row.kind is :participating and reader.get("cap") is none {
+      fail BadRow { line: reader.line, mistake: :no_cap_column }
+    }
+
     holdings.push(holding)
   }
 

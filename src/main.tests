@@ -189,10 +189,10 @@ test "an offer runs out among the bonds, and then rank by rank" with scenarios {
 
 test "participating shares are paid beside options" with scenarios {
   deal = """
-    holder,kind,shares,exercise_price,face_value,preference,rank
-    Ann,shares,300,,,,
-    Fund,participating,100,,,500,1
-    Staff,options,100,2,,,
+    holder,kind,shares,exercise_price,face_value,preference,rank,cap
+    Ann,shares,300,,,,,
+    Fund,participating,100,,,500,1,
+    Staff,options,100,2,,,,
     """
   printed = """
     Offer 1,300.00: exact price 2.000000 (800 / 400), old price 2.999160
@@ -598,5 +598,19 @@ test "a cap under another heading is refused, and not lost" with scenarios {
     deal,
     "deal.csv 1.5e8",
     refused("deal.csv: participating rows need a cap column, even an empty one, on line 6"),
+  )
+}
+
+test "participating shares need a cap column even if none has a cap" with scenarios {
+  deal = """
+    holder,kind,shares,exercise_price,face_value,preference,rank
+    Ann,shares,300,,,,
+    Fund,participating,100,,,500,1
+    Staff,options,100,2,,,
+    """
+  expect_run(
+    deal,
+    "deal.csv 1300 2300",
+    refused("deal.csv: participating rows need a cap column, even an empty one, on line 3"),
   )
 }
