@@ -614,3 +614,12 @@ test "participating shares need a cap column even if none has a cap" with scenar
     refused("deal.csv: participating rows need a cap column, even an empty one, on line 3"),
   )
 }
+
+test "ditto marks are refused, and don't hide a row" with scenarios {
+  message = "deal.csv: a quote isn't closed, or its cell has a line break"
+  in_notes = "{header.trim()},note\nA,shares,100,,,\"\nB,shares,100,,,\"\nC,shares,100,,,\n"
+  expect_run(in_notes, "deal.csv 900", refused("{message}, on line 2"))
+
+  as_holders = "{header}A,shares,100,,\n\",options,50,1,\n\",shares,20,,\n".replace("\n", "\r\n")
+  expect_run(as_holders, "--summary deal.csv 1000", refused("{message}, on line 3"))
+}
