@@ -296,3 +296,41 @@ test "no term of a holding is lost when its column has another heading" (others:
   table = CapTable.read("{headings.join(",")}\n{rows_of(holdings)}") catch _ { return }
   expect table.holdings == holdings
 }
+
+// Lines as a person might type them, below headings that end in `note`.
+table TypedLine | text: Str                                 | leaves_quote_open: Bool {
+  blank         | ""                                        | false
+  plain         | `Bo,shares,2,,,x`                         | false
+  quoted        | `"Lee, Ann",shares,3,,,"the ""A"" class"` | false
+  ditto_holder  | `",shares,4,,,`                           | true
+  ditto_note    | `Cy,shares,5,,, "`                        | true
+  ditto_alone   | `"`                                       | true
+  half_a_note   | `"Di",shares,6,,,"the ""A""`              | true
+}
+
+test "each line is blank or one holding, or else its open quote is refused" (
+  typed: List<TypedLine>,
+) {
+  lines = ["{header.trim()},note", "Ann,shares,1,,,"] + typed.map(line => copy line.text)
+  text = "{lines.join("\n")}\n".replace("\n", each("\n", "\r\n", "\r"))
+  if typed.find_where(line => line.leaves_quote_open) is some(at) {
+    expect refusal_of(text)
+      == "a quote isn't closed, or its cell has a line break, on line {at + 3}"
+  } else {
+    expect CapTable.read(text).holdings.size == 1 + typed.count(line => line is not :blank)
+  }
+}
+
+test "no cell or heading may have a line break, whatever the other lines end in" {
+  var rows = [
+    header.trim().split(',').list() + ["note", ""],
+    ["Ann", "shares", "1", "", "", "", ""],
+  ].map(row => row.map(cell => copy cell))
+  row = each(0, 1)
+  column = each(0..7)
+  rows[row][column] = "\"{rows[row][column]}{each("\n", "\r\n", "\r")}\""
+
+  ending = each("\n", "\r\n", "\r")
+  expect refusal_of(ending + rows.map(cells => cells.join(",")).join(ending))
+    == "a quote isn't closed, or its cell has a line break, on line {row + 2}"
+}
