@@ -23,6 +23,7 @@
 8. With `--per-share`, the price shown is the one that was given, and every outcome is decided at
    just that price.
 9. A table prints exactly as it always has, unless it's one that README.md says is refused.
+10. In a table that's accepted, every line below the headings is blank or is one holding.
 
 ## Other rules
 - A cap table needs at least one row of ordinary shares.
@@ -62,7 +63,8 @@
   point, so an amount of 250.000 is 250.00. The largest amount is 92,233,720,368,547,758.07.
 - Headings may be in any order or case. Other columns, blank rows and spaces around a cell are ignored.
   A heading that's there twice is refused, even if its column isn't used.
-- Lines may end in LF, CR LF or CR. A stray CR inside a line counts as a space.
+- Lines may end in LF, CR LF or CR. A stray CR inside a line counts as a space, but between quotes
+  it's a line break, and is refused, whatever the other lines end in.
 - Rows whose holders differ only in case belong to one holder, under the first spelling. A holder's
   rows are netted before they count as too much or too little.
 - A holder is known by name alone. "Weiß" and "Weiss" are one holder, as are two people with the same

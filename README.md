@@ -89,6 +89,10 @@ column, even an empty one. An `exercise_price` has up to 6 decimal places, and t
 | `preferred` | how many it converts into | empty | empty | for the whole row | from 1 up | empty |
 | `participating` | how many it converts into | empty | empty | for the whole row | from 1 up | optional, and at least the preference |
 
+Besides a row that doesn't fit those columns, these are refused, with the line:
+- A quoted cell or heading that runs past the end of its line. A ditto mark starts one, and so does a
+  name or a note of two lines. Commas and doubled quotes inside quotes are fine.
+
 NOTES.md has the choices that were made where the spec is silent.
 
 ## Preferred shares

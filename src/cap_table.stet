@@ -32,6 +32,7 @@ pub table Mistake      | message: Str {
   stray_cap            | "only participating rows take a cap"
   low_cap              | "the cap can't be less than the preference"
   no_cap_column        | "participating rows need a cap column, even an empty one"
+  open_quote           | "a quote isn't closed, or its cell has a line break"
 }
 
 pub data BadRow { line: Size, mistake: Mistake }
@@ -101,19 +102,31 @@ fn Row.holding(self) -> Holding {
   Holding { holder: @holder, security: @security() }
 }
 
+// CSV lets a quoted cell run on, so two ditto marks would make one cell of the rows between them.
+// Each line is read by itself here. Its other mistakes are left for the reader of the whole table.
+fn check_quotes_close(text: Str) {
+  for index, line in text.replace("\r\n", "\n").replace("\r", "\n").lines() {
+    if not line.has('"') { continue }
+    _ = csv.rows(line, ',') catch e {
+      if e.kind is :unclosed_quote { fail BadRow { line: index + 1, mistake: :open_quote } }
+    }
+  }
+}
+
 // Rewrites CSV with no spaces around its cells, and an empty line for each blank row, which the
 // reader would otherwise take for the headings or for a short row. Every row stays on its line.
 fn tidied(text: Str) -> Text {
   leniency = csv.Leniency { trim_around_quotes: true, allow_lone_cr: true }
   strict = csv.repair(text.trim_prefix("\u{feff}"), ',', leniency)
+  check_quotes_close(strict)
+
   var reader = csv.reader(strict, ','), tidy = "", line = 1
   while reader.next() {
     if reader.row.all(cell => cell.is_blank()) { continue }
 
-    start = tidy.size
     tidy.add("\n".repeat(reader.line - line))
     csv.add_exact_row(edit tidy, reader.row.map(cell => copy unicode.trim(cell)), ',')
-    line += tidy[start..].count("\n")
+    line = reader.line + 1
   }
 
   tidy

@@ -89,13 +89,9 @@ test "blank rows still count toward a line number" {
   expect refusal(" \n,\n\"\",,,,\n ,shares,1,,") == "the holder is blank, on line 6"
 }
 
-test "a line inside a quoted cell isn't a blank row" {
-  expect CapTable.read("{header}\"A \"\"\n, ,\nB\",shares,7,,\n ,\n").holdings
-    == [Holding { holder: "A \"\n, ,\nB", security: :shares(7) }]
-}
-
-test "line breaks inside a quoted cell count toward a line number, even at its ends" {
-  expect refusal("\"\nB\no\n\",shares,1,,\n,shares,1,,") == "the holder is blank, on line 7"
+test "a cell of several lines is refused where it starts, even if it's blank" {
+  rows = each("\"A \"\"\n, ,\nB\",shares,7,,\n ,", "\"\nB\no\n\",shares,1,,\n,shares,1,,", "\"\n\"")
+  expect refusal(rows) == "a quote isn't closed, or its cell has a line break, on line 3"
 }
 
 test "a lone CR is ignored in a blank row, and never joins two rows or two digits" {
@@ -121,9 +117,9 @@ test "a stray quote is refused" {
     kind: :bare_quote,
   }
 
-  expect CapTable.read("{header} \"Bo,shares,1,,\n,\n") fails csv.ParseError {
+  expect CapTable.read("{header} \"Bo,shares,1,,\n,\n") fails BadRow {
     line: 2,
-    kind: :unclosed_quote,
+    mistake: :open_quote,
   }
 
   expect CapTable.read("{header}\"Bo\" B,shares,1,,") fails csv.ParseError {
@@ -162,11 +158,9 @@ table Piece | text: Str {
   space     | " "
   comma     | ","
   quote     | "\""
-  line_feed | "\n"
-  cr_lf     | "\r\n"
 }
 
-// Names are made of the characters that could make a row run into the next one, or vanish.
+// Names are made of the characters that could make a cell run into the next one.
 test "any holdings that are written out are read back" (
   first: ShareCount,
   others: List<(List<Piece>, Security)>,

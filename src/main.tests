@@ -8,7 +8,7 @@ fn with_tool(scene: fn()) {
   deal = "{header}Ann,shares,1000,,\nBo,options,3000,10,\n"
   no_shares = "{header}Bo,options,3000,10,\n"
   bad_row = "{header}Ann,shares,1000,,\nBo,options,3000,,\n"
-  hostile = "{header}\"A\x1b[2J\nB\",shares,1,,\n"
+  hostile = "{header}\"A\x1b[2J\x0bB\",shares,1,,\n"
   files: List<(Str, [u8])> = [
     ("deal", deal.bytes),
     ("no-shares", no_shares.bytes),
