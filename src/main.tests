@@ -623,3 +623,16 @@ test "ditto marks are refused, and don't hide a row" with scenarios {
   as_holders = "{header}A,shares,100,,\n\",options,50,1,\n\",shares,20,,\n".replace("\n", "\r\n")
   expect_run(as_holders, "--summary deal.csv 1000", refused("{message}, on line 3"))
 }
+
+test "a cell with no heading is refused, and not dropped" with scenarios {
+  deal = """
+    holder,kind,shares,exercise_price,face_value,
+    A,shares,100,,,
+    B,bond,10,,30,000
+    """
+  expect_run(
+    deal,
+    "deal.csv 50000",
+    refused("deal.csv: a cell is filled in under a blank heading, on line 3"),
+  )
+}
