@@ -328,3 +328,32 @@ test "no cell or heading may have a line break, whatever the other lines end in"
   expect refusal_of(ending + rows.map(cells => cells.join(",")).join(ending))
     == "a quote isn't closed, or its cell has a line break, on line {row + 2}"
 }
+
+// A column that the command has no use for, with its heading and then its cell in each of two rows.
+data SpareColumn { place: Place, is_filled: [Bool; 3], styles: [Style; 3] }
+type Place = Int where 0 <= it <= 5
+
+test "a spare column is ignored, unless it has a filled cell and no heading" (
+  columns: List<SpareColumn>,
+) {
+  var rows = [header.trim(), "Ann,shares,7,,", "Bo,bond,9,,10"].map(
+    line => line.split(',').map(cell => copy cell)
+  )
+  for number, column in columns {
+    for i in 0..3 {
+      cell = if column.is_filled[i] { "{number}" } else { "" }
+      rows[i].insert(column.place, column.styles[i].write(cell))
+    }
+  }
+
+  text = rows.map(row => row.join(",")).join("\n")
+  unheaded = columns.filter(column => not column.is_filled[0])
+  if [1, 2].first_where(i => unheaded.any(column => column.is_filled[i])) is some(i) {
+    expect refusal_of(text) == "a cell is filled in under a blank heading, on line {i + 1}"
+  } else {
+    expect CapTable.read(text).holdings == [
+      Holding { holder: "Ann", security: :shares(7) },
+      Holding { holder: "Bo", security: :bond(9, 10) },
+    ]
+  }
+}
