@@ -23,7 +23,8 @@
 8. With `--per-share`, the price shown is the one that was given, and every outcome is decided at
    just that price.
 9. A table prints exactly as it always has, unless it's one that README.md says is refused.
-10. In a table that's accepted, every line below the headings is blank or is one holding.
+10. In a table that's accepted, every line below the headings is blank or is one holding, and every
+    filled cell is under a heading.
 
 ## Other rules
 - A cap table needs at least one row of ordinary shares.
@@ -61,8 +62,10 @@
 - Every option counts as vested. Leave out any that the deal cancels.
 - A number is never rounded, and is refused if it would have to be. A point is always a decimal
   point, so an amount of 250.000 is 250.00. The largest amount is 92,233,720,368,547,758.07.
-- Headings may be in any order or case. Other columns, blank rows and spaces around a cell are ignored.
-  A heading that's there twice is refused, even if its column isn't used.
+- Headings may be in any order or case. Unused columns that have a heading, empty ones that have none,
+  blank rows and spaces around a cell are ignored. A heading that's there twice is refused, even if its
+  column isn't used.
+- A heading or a cell is blank if it has only spaces of any kind, including tabs and zero-width ones.
 - Lines may end in LF, CR LF or CR. A stray CR inside a line counts as a space, but between quotes
   it's a line break, and is refused, whatever the other lines end in.
 - Rows whose holders differ only in case belong to one holder, under the first spelling. A holder's

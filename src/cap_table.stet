@@ -33,6 +33,7 @@ pub table Mistake      | message: Str {
   low_cap              | "the cap can't be less than the preference"
   no_cap_column        | "participating rows need a cap column, even an empty one"
   open_quote           | "a quote isn't closed, or its cell has a line break"
+  no_heading           | "a cell is filled in under a blank heading"
 }
 
 pub data BadRow { line: Size, mistake: Mistake }
@@ -132,11 +133,21 @@ fn tidied(text: Str) -> Text {
   tidy
 }
 
+// Such a cell may be the rest of a number that was split at its comma.
+fn check_cells_have_headings(reader: csv.Reader) {
+  for column, cell in reader.row {
+    if not cell.is_blank() and reader.names[column].is_blank() {
+      fail BadRow { line: reader.line, mistake: :no_heading }
+    }
+  }
+}
+
 pub fn CapTable.read(text: Str) -> CapTable {
   tidy = tidied(text)
   var reader = csv.named_reader(tidy, ','), holdings = List<Holding>()
   reader.rename_columns(name => name.lower_ascii())
   while reader.next() {
+    check_cells_have_headings(reader)
     row = reader.decode<Row>(csv.RecordOptions { allow_missing: ["preference", "rank", "cap"] })
     holding = row.holding() catch mistake { fail BadRow { line: reader.line, mistake } }
 

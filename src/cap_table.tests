@@ -76,7 +76,7 @@ test "a blank row is ignored even if its cells are in quotes" {
   expect refusal_of("{header}{blank}Ann,shares,7,,\n") == "accepted"
 }
 
-test "columns with no heading are ignored, even with spaces after the commas" {
+test "empty columns with no heading are ignored, even with spaces after the commas" {
   text = "holder, kind, shares, exercise_price, face_value, , \nAnn, shares, 7, , , , \n"
   expect refusal_of(text) == "accepted"
 }
@@ -206,8 +206,8 @@ fn Layout.write(self, cells: [Str; 7]) -> Text {
 }
 
 test "no layout changes what's read, or hides the line of a mistake" (layouts: [Layout; 4]) {
-  text = layouts[0].write(["holder", "", "kind", "shares", "exercise_price", "face_value", ""])
-    + layouts[1].write(["Ann Lee", "", "shares", "7", "", "", "note"])
+  text = layouts[0].write(["holder", "note", "kind", "shares", "exercise_price", "face_value", ""])
+    + layouts[1].write(["Ann Lee", "note", "shares", "7", "", "", ""])
     + layouts[2].write(["Bo", "note", "options", "8", "0.5", "", ""])
   expect CapTable.read(text + layouts[3].write(["Cy", "", "bond", "9", "", "10", ""])).holdings == [
     Holding { holder: "Ann Lee", security: :shares(7) },
@@ -356,4 +356,11 @@ test "a spare column is ignored, unless it has a filled cell and no heading" (
       Holding { holder: "Bo", security: :bond(9, 10) },
     ]
   }
+}
+
+test "a heading or a cell of only zero-width spaces is blank" {
+  headings = "{header.trim()},\u{200b}\n"
+  expect refusal_of("{headings}Ann,shares,7,,,\u{200b}\n") == "accepted"
+  expect refusal_of("{headings}Ann,shares,7,,,000\n")
+    == "a cell is filled in under a blank heading, on line 2"
 }
