@@ -636,3 +636,17 @@ test "a cell with no heading is refused, and not dropped" with scenarios {
     refused("deal.csv: a cell is filled in under a blank heading, on line 3"),
   )
 }
+
+test "a total row is refused, and not paid" with scenarios {
+  deal = """
+    holder,kind,shares,exercise_price,face_value
+    A,shares,100,,
+    B,shares,100,,
+    TOTAL,shares,200,,
+    """
+  expect_run(
+    deal,
+    each("deal.csv 1000", "--per-share deal.csv 5"),
+    refused("deal.csv: a row called Total isn't a holding, so leave it out, on line 4"),
+  )
+}
