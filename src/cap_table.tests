@@ -364,3 +364,23 @@ test "a heading or a cell of only zero-width spaces is blank" {
   expect refusal_of("{headings}Ann,shares,7,,,000\n")
     == "a cell is filled in under a blank heading, on line 2"
 }
+
+test "a row of any kind is refused if it's called just Total, however that's written" (
+  above: List<Security>,
+  security: Security,
+  is_capital: [Bool; 5],
+  style: Style,
+) {
+  letters = List.filled_by(5, i => (if is_capital[i] { "TOTAL" } else { "total" })[i..i + 1])
+  name = each("{letters.join("")}", "{letters.join("")} Capital", "Sub{letters.join("")}")
+  holdings = above.map(held => Holding { holder: "Bo", security: held })
+    + [Holding { holder: name, security }, Holding { holder: "Ann", security: :shares(1) }]
+  text = full_header + rows_of(holdings).replace(name, style.write(name))
+
+  if name.size == 5 {
+    expect refusal_of(text)
+      == "a row called Total isn't a holding, so leave it out, on line {above.size + 2}"
+  } else {
+    expect CapTable.read(text).holdings == holdings
+  }
+}
