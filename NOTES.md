@@ -72,8 +72,7 @@
   rows are netted before they count as too much or too little.
 - A holder is known by name alone. "Weiß" and "Weiss" are one holder, as are two people with the same
   name, and a name with an invisible character in it is another.
-- A holder called "Total" or "nobody" is paid like anyone else. So a spreadsheet's total row is
-  counted if its kind is filled in.
+- A holder called "nobody" is paid like anyone else.
 - Prices are shown to the nearest millionth, with a half going up, but every decision uses the
   unrounded one.
 - If holders tie as the most overpaid or underpaid, the summary names the one who's listed first.

@@ -93,6 +93,7 @@ Besides a row that doesn't fit those columns, these are refused, with the line:
 - A quoted cell or heading that runs past the end of its line. A ditto mark starts one, and so does a
   name or a note of two lines. Commas and doubled quotes inside quotes are fine.
 - Anything but spaces under a blank heading. An unused column is ignored if it has a heading, or is empty.
+- A row whose holder is just `Total`, in any case. `Total Capital` is a holder like any other.
 
 NOTES.md has the choices that were made where the spec is silent.
 

@@ -20,6 +20,7 @@ pub fn CapTable.securities(self) -> List<Security> {
 
 pub table Mistake      | message: Str {
   no_holder            | "the holder is blank"
+  total_row            | "a row called Total isn't a holding, so leave it out"
   terms_of_shares      | "shares take no exercise_price or face_value"
   terms_of_options     | "options need an exercise_price, and take no face_value"
   terms_of_bond        | "a bond needs a face_value, and takes no exercise_price"
@@ -100,6 +101,7 @@ fn Row.security(self) -> Security {
 
 fn Row.holding(self) -> Holding {
   if @holder.is_empty() { fail Mistake.no_holder }
+  if unicode.name_key(@holder) == "total" { fail Mistake.total_row }
   Holding { holder: @holder, security: @security() }
 }
 

@@ -650,3 +650,32 @@ test "a total row is refused, and not paid" with scenarios {
     refused("deal.csv: a row called Total isn't a holding, so leave it out, on line 4"),
   )
 }
+
+test "quotes, spare columns and a name that starts with Total are still read" with scenarios {
+  deal = """
+    holder,kind,shares,exercise_price,face_value,preference,rank,cap,note,
+    "Lee, Ann",shares,300,,,,,,"the ""A"" class",
+    Total Capital,participating,100,,,500,1,,no cap,\x20
+    Staff,options,100,2,,,,,,
+    """
+  printed = """
+    Offer 1,300.00: exact price 2.000000 (800 / 400), old price 2.999160
+    Holder         Holding                                       Outcome        Payment  Old outcome  Old payment          Old error
+    Lee, Ann       300 shares                                    sold            600.00  sold              899.75    299.75 too much
+    Total Capital  preference of 500.00 (rank 1) and 100 shares  participated    700.00  sold              299.92  400.08 too little
+    Staff          100 options at 2                              lapsed            0.00  exercised         100.34    100.34 too much
+    Total                                                                      1,300.00                  1,300.01      0.01 too much
+
+    Offer 2,300.00: exact price 4.000000 (2,000 / 500), old price 4.999571
+    Holder         Holding                                       Outcome        Payment  Old outcome  Old payment          Old error
+    Lee, Ann       300 shares                                    sold          1,200.00  sold            1,499.87    299.87 too much
+    Total Capital  preference of 500.00 (rank 1) and 100 shares  participated    900.00  sold              499.96  400.04 too little
+    Staff          100 options at 2                              exercised       200.00  exercised         300.17    100.17 too much
+    Total                                                                      2,300.00                  2,300.00               none
+
+       Offer  Exact price  Old price  Too much  Too little  Most overpaid      Most underpaid
+    1,300.00     2.000000   2.999160    400.09      400.08  Lee, Ann (299.75)  Total Capital (400.08)
+    2,300.00     4.000000   4.999571    400.04      400.04  Lee, Ann (299.87)  Total Capital (400.04)
+    """
+  expect_run(deal, "deal.csv 1300 2300", CommandResult { stdout: "{printed}\n" })
+}
