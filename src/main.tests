@@ -679,3 +679,14 @@ test "quotes, spare columns and a name that starts with Total are still read" wi
     """
   expect_run(deal, "deal.csv 1300 2300", CommandResult { stdout: "{printed}\n" })
 }
+
+test "a number that's too large is refused for that reason" with scenarios {
+  deal = "{header}Ann,shares,300,,\n"
+  expect_run(deal, "deal.csv 1000 1e17", refused("OFFER: too large (see --help)"))
+  expect_run(deal, "--per-share deal.csv 1e13", refused("PRICE: too large (see --help)"))
+  expect_run(
+    "{deal}Bo,bond,1,,100000000000000000\n",
+    "deal.csv 1000",
+    refused("deal.csv: face_value: too large, on line 3"),
+  )
+}
