@@ -1,3 +1,5 @@
+import decimal
+
 const header = "holder,kind,shares,exercise_price,face_value\n"
 const full_header = "holder,kind,shares,exercise_price,face_value,preference,rank,cap\n"
 
@@ -383,4 +385,33 @@ test "a row of any kind is refused if it's called just Total, however that's wri
   } else {
     expect CapTable.read(text).holdings == holdings
   }
+}
+
+// Each column of numbers, in a row that has # for its cell.
+table NumberColumn | places: decimal.Places | row: Str {
+  shares           | 0                      | "Bo,shares,#,,,,,"
+  exercise_price   | 6                      | "Bo,options,1,#,,,,"
+  face_value       | 2                      | "Bo,bond,1,,#,,,"
+  preference       | 2                      | "Bo,preferred,1,,,#,1,"
+  rank             | 0                      | "Bo,preferred,1,,,5,#,"
+  cap              | 2                      | "Bo,participating,1,,,0,1,#"
+}
+
+fn NumberColumn.refusal(self, number: Str) -> Text { full_refusal(@row.replace("#", number)) }
+
+// Every limit is 2^63 - 1 of the column's smallest unit.
+test "a number in any column is too large just when it's above its limit" (gap: u32, digits: u8) {
+  column = each(NumberColumn.all)
+  limit: i128 = 9_223_372_036_854_775_807
+  expect column.refusal(decimal.text(limit - gap, column.places)) == "accepted"
+
+  above = decimal.text(limit + 1 + gap, column.places)
+  expect column.refusal(each("{above}", "+00{above}", "{"9".repeat(digits)}{above}"))
+    == "{column.name}: too large, on line 3"
+}
+
+test "a number that's bad in another way isn't called too large" {
+  column = each(NumberColumn.all)
+  message = column.refusal(each("1.0000001", "-99999999999999999999", "1e3", "1e30", "x"))
+  expect message.starts_with("{column.name}: must be a ")
 }

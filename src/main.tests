@@ -1,4 +1,5 @@
 // These tests run the real main, and the real Python, on a simulated machine.
+import decimal
 import server/scenarios { CommandResult, run_command }
 import ./old_method { Estimate, ThreePasses }
 
@@ -689,4 +690,31 @@ test "a number that's too large is refused for that reason" with scenarios {
     "deal.csv 1000",
     refused("deal.csv: face_value: too large, on line 3"),
   )
+}
+
+// Every limit is 2^63 - 1 of the smallest unit. Numbers that pass get as far as the missing table.
+test "an offer or a price is too large just when it's above its limit" (gap: u32) with scenarios {
+  (option, name, places) = each(("", "OFFER", 2), ("--per-share", "PRICE", 6))
+  limit: i128 = 9_223_372_036_854_775_807
+  within = limit - gap
+  above = limit + 1 + gap
+  with_tool(() => {
+    for number in [decimal.text(within, places), "{within}e-{places}"] {
+      expect run_command("{option} missing {number}") == refused("missing: no such file or folder")
+    }
+
+    for number in [
+      decimal.text(above, places),
+      "{above}e-{places}",
+      "{decimal.text(limit, places)}1",
+      "1E+{above}",
+    ] {
+      expect run_command("{option} missing 1 {number}") == refused("{name}: too large (see --help)")
+    }
+
+    for number in ["-{above}", "1e-{above}", "{above}x"] {
+      expect run_command("{option} missing -- {number}")
+        == refused("{name} has to be a number with at most {places} decimal places (see --help)")
+    }
+  })
 }
