@@ -48,7 +48,7 @@
   offer. If they don't, the fewest holders are moved by a cent, starting with those nearest to half a
   cent. Of two who tie, the one who's listed first gets the higher amount.
 - A price is read like an `exercise_price`, so it's at most 9,223,372,036,854.775807. A larger one is
-  refused as a bad number. If any price's offer, once rounded, is above the largest amount, the first
+  refused as too large. If any price's offer, once rounded, is above the largest amount, the first
   such price is named and no table is printed.
 - Giving a price's offer back without `--per-share` can show a slightly different price and outcomes,
   since the offer was rounded.
@@ -62,6 +62,8 @@
 - Every option counts as vested. Leave out any that the deal cancels.
 - A number is never rounded, and is refused if it would have to be. A point is always a decimal
   point, so an amount of 250.000 is 250.00. The largest amount is 92,233,720,368,547,758.07.
+- A number in the table that has an exponent, such as 1e30, isn't called too large, since 1e3 is
+  refused there too. Nor is a negative one, however many digits it has.
 - Headings may be in any order or case. Unused columns that have a heading, empty ones that have none,
   blank rows and spaces around a cell are ignored. A heading that's there twice is refused, even if its
   column isn't used.

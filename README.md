@@ -94,6 +94,9 @@ Besides a row that doesn't fit those columns, these are refused, with the line:
   name or a note of two lines. Commas and doubled quotes inside quotes are fine.
 - Anything but spaces under a blank heading. An unused column is ignored if it has a heading, or is empty.
 - A row whose holder is just `Total`, in any case. `Total Capital` is a holder like any other.
+- A number above its limit, which is called `too large`, as an offer or a price above its limit is.
+  Amounts go up to 92,233,720,368,547,758.07, prices to 9,223,372,036,854.775807, and `shares` and
+  `rank` to 9,223,372,036,854,775,807.
 
 NOTES.md has the choices that were made where the spec is silent.
 
@@ -223,6 +226,7 @@ test/readme.py runs the examples on this page.
 - analysts/three_passes.py is the old function, and src/old_method.stet and .py call it.
 - src/solver.stet finds the price, src/cents.stet rounds, and src/settlement.stet pays each row and
   works out a price's offer.
+- src/cap_table.stet reads the table, and src/number_limit.stet tells whether a number is too large.
 - src/ranks.stet finds the rank at which an offer runs out.
 - src/holders.stet gathers each holder's rows, and src/partition.stet says that none is lost or shared.
 - src/comparison.stet compares the two answers, and src/report.stet lays them out.

@@ -1,6 +1,7 @@
 // Reads a cap table, the list of who holds what, from CSV.
 import csv
 import unicode
+import ./number_limit { NumberLimit }
 import ./securities {
   Amount, CappedPreference, ExercisePrice, Preference, Rank, Security, ShareCount,
 }
@@ -63,6 +64,29 @@ data Row {
 }
 
 Row is csv.Csv
+
+table limit_of(column: Str) -> NumberLimit? {
+  "shares" or "rank"                    => :whole_number
+  "exercise_price"                      => :per_share
+  "face_value" or "preference" or "cap" => :money
+  else                                  => none
+}
+
+// This is for plain digits. The reader refuses 1e30 for its form, just as it does 1e3.
+fn is_too_large(column: Str, cell: Str) -> Bool {
+  limit = limit_of(column) else return false
+  limit.is_exceeded_by(cell) and not cell.lower_ascii().has('e')
+}
+
+fn Row.read(reader: csv.Reader) -> Row {
+  reader.decode<Row>(csv.RecordOptions { allow_missing: ["preference", "rank", "cap"] }) catch e {
+    if reader.get(e.column) is some(cell) and is_too_large(e.column, cell) {
+      fail csv.RecordError { column: e.column, line: e.line, message: "too large" }
+    }
+
+    fail e
+  }
+}
 
 fn Row.checked_preference(self) -> Preference {
   amount = @preference else fail Mistake.no_preference
@@ -150,7 +174,7 @@ pub fn CapTable.read(text: Str) -> CapTable {
   reader.rename_columns(name => name.lower_ascii())
   while reader.next() {
     check_cells_have_headings(reader)
-    row = reader.decode<Row>(csv.RecordOptions { allow_missing: ["preference", "rank", "cap"] })
+    row = Row.read(reader)
     holding = row.holding() catch mistake { fail BadRow { line: reader.line, mistake } }
 
     // A cap is optional, so nothing else would show that it was under another heading.

@@ -37,8 +37,8 @@ test "a row needs a holder, and just the terms of its kind" {
 
 test "a number that doesn't fit is refused, and never rounded" {
   expect refusal("Bo,shares,0,,") == "shares: must be at least 1, on line 3"
-  expect refusal(each("Bo,shares,1.5,,", "Bo,shares,9223372036854775808,,"))
-    == "shares: must be a whole number, on line 3"
+  expect refusal("Bo,shares,1.5,,") == "shares: must be a whole number, on line 3"
+  expect refusal("Bo,shares,9223372036854775808,,") == "shares: too large, on line 3"
   expect refusal("Bo,options,1,-1,") == "exercise_price: can't be negative, on line 3"
   expect refusal("Bo,bond,1,,-1") == "face_value: can't be negative, on line 3"
   expect refusal("Bo,bond,1,,1.001")
@@ -247,8 +247,9 @@ test "a preference is an amount, and a rank is a whole number from 1 up" {
   expect full_refusal("Bo,preferred,1,,,1.001,1,")
     == "preference: must be a number with at most 2 decimal places, on line 3"
   expect full_refusal("Bo,preferred,1,,,5,{each(0, -1)},") == "rank: must be at least 1, on line 3"
-  expect full_refusal("Bo,preferred,1,,,5,{each("1.5", "A", "9223372036854775808")},")
+  expect full_refusal("Bo,preferred,1,,,5,{each("1.5", "A")},")
     == "rank: must be a whole number, on line 3"
+  expect full_refusal("Bo,preferred,1,,,5,9223372036854775808,") == "rank: too large, on line 3"
 }
 
 test "a cap is for participating rows alone, and is at least the preference" {

@@ -5,6 +5,7 @@ import io
 import system
 import ./cap_table { CapTable }
 import ./comparison { TooLarge }
+import ./number_limit { NumberLimit }
 import ./old_method
 import ./report { Summary }
 import ./securities { Amount, Bid, BidPrice }
@@ -32,11 +33,19 @@ data Prices { prices: List<BidPrice> }
 Offers is cli.Cli { offers as "OFFER" }
 Prices is cli.Cli { prices as "PRICE" }
 
+fn Options.check_limit(self, limit: NumberLimit, name: LogLine) {
+  if @numbers.any(number => limit.is_exceeded_by(number)) {
+    fail cli.invalid("share-price", "{name}: too large")
+  }
+}
+
 fn Options.bids(self) -> List<Bid> {
   words = ["--"[..]] + @numbers.map(number => number[..])
   if @per_share {
+    @check_limit(:per_share, "PRICE")
     cli.parse<Prices>("share-price", words).prices.map(price => Bid.per_share(price))
   } else {
+    @check_limit(:money, "OFFER")
     cli.parse<Offers>("share-price", words).offers.map(offer => Bid.total(offer))
   }
 }

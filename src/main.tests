@@ -345,11 +345,13 @@ test "a bad price is refused before anything is printed" with scenarios {
   with_tool(() => {
     expect run_command("--per-share deal 1 -0.000001")
       == refused("PRICE: can't be negative (see --help)")
-    for price in ["1.0000001", "1,000", "x", "--summary", "9223372036854.775808"] {
+    for price in ["1.0000001", "1,000", "x", "--summary"] {
       expect run_command("--per-share deal 1 -- {price}")
         == refused("PRICE has to be a number with at most 6 decimal places (see --help)")
     }
 
+    expect run_command("--per-share deal 1 -- 9223372036854.775808")
+      == refused("PRICE: too large (see --help)")
     expect run_command("--per-share deal")
       == refused("too few arguments for CAP_TABLE OFFER...: expected at least 2 (see --help)")
   })
