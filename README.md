@@ -98,6 +98,14 @@ Besides a row that doesn't fit those columns, these are refused, with the line:
   Amounts go up to 92,233,720,368,547,758.07, prices to 9,223,372,036,854.775807, and `shares` and
   `rank` to 9,223,372,036,854,775,807.
 
+Some slips can't be told from what was meant, so these are taken as written, with no warning:
+- A repeated row, which is paid twice.
+- A total under any other name, such as `Sum` or `Grand total`, which is paid as a holder.
+- `250.000` meant as thousands, which is 250.00.
+- `30,000` spilling into an unused column that has a heading, which is 30.00.
+- Caps under another heading beside an empty `cap` column, so that those rows have no cap.
+- A file cut short in its last cell.
+
 NOTES.md has the choices that were made where the spec is silent.
 
 ## Preferred shares

@@ -416,3 +416,16 @@ test "a number that's bad in another way isn't called too large" {
   message = column.refusal(each("1.0000001", "-99999999999999999999", "1e3", "1e30", "x"))
   expect message.starts_with("{column.name}: must be a ")
 }
+
+fn securities_in(text: Str) -> List<Security> { CapTable.read(text).securities() }
+
+test "slips that can't be told from what was meant are taken as written" {
+  ann = "Ann,shares,7,,"
+  expect securities_in("{header}{ann}\n{each("Ann", "Sum", "Grand total")},shares,7,,\n")
+    == [:shares(7), :shares(7)]
+  expect securities_in("{header.trim()},note\n{ann},\nBo,bond,1,,30,000\n")[1] == :bond(1, 30)
+  expect securities_in("{header}{ann}\nBo,bond,1,,30000\n".trim_suffix("0\n"))[1] == :bond(1, 3000)
+
+  caps_elsewhere = "{full_header.trim()},Cap ($)\n{ann},,,,\nBo,participating,1,,,5,1,,9\n"
+  expect securities_in(caps_elsewhere)[1] == :participating(1, Preference { amount: 5, rank: 1 })
+}
