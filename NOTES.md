@@ -1,11 +1,7 @@
 # Notes
 
 ## Open questions about the spec
-- With `--per-share`, is it right that a holder can get the other cent, and not the nearest? The
-  ticket asks for both the offer and each holder's total to the nearest cent, but those needn't add
-  up, and rule 1 says that they must. Two holders of one share each, at 1.005, make an offer of 2.01,
-  and would each be paid 1.01. Rule 1 is kept, so they get 1.01 and 1.00. The other way to keep it
-  would be to make the offer the sum of the rounded totals, 2.02.
+None.
 
 ## Rules that must always hold
 1. The payments to all holders add up to the offer, to the cent.
@@ -22,7 +18,8 @@
    assigned less what's really due.
 8. With `--per-share`, the price shown is the one that was given, and every outcome is decided at
    just that price.
-9. A table prints exactly as it always has, unless it's one that README.md says is refused.
+9. A table that's accepted prints exactly as it did before any refusal was added. Without
+   `--per-share`, that's also how it printed before that option was added.
 10. In a table that's accepted, every line below the headings is blank or is one holding, and every
     filled cell is under a heading.
 
@@ -69,7 +66,8 @@
   column isn't used.
 - A heading or a cell is blank if it has only spaces of any kind, including tabs and zero-width ones.
 - Lines may end in LF, CR LF or CR. A stray CR inside a line counts as a space, but between quotes
-  it's a line break, and is refused, whatever the other lines end in.
+  it's a line break, and is refused, whatever the other lines end in. If the first line ends in
+  CR CR LF, a message counts each such ending as two lines.
 - Rows whose holders differ only in case belong to one holder, under the first spelling. A holder's
   rows are netted before they count as too much or too little.
 - A holder is known by name alone. "Weiß" and "Weiss" are one holder, as are two people with the same
