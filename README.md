@@ -94,9 +94,9 @@ Besides a row that doesn't fit those columns, these are refused, with the line:
   name or a note of two lines. Commas and doubled quotes inside quotes are fine.
 - Anything but spaces under a blank heading. An unused column is ignored if it has a heading, or is empty.
 - A row whose holder is just `Total`, in any case. `Total Capital` is a holder like any other.
-- A number above its limit, which is called `too large`, as an offer or a price above its limit is.
-  Amounts go up to 92,233,720,368,547,758.07, prices to 9,223,372,036,854.775807, and `shares` and
-  `rank` to 9,223,372,036,854,775,807.
+- A number above its limit. If it's in plain digits, the message says `too large`, as it does for any
+  such offer or price. Amounts go up to 92,233,720,368,547,758.07, prices to 9,223,372,036,854.775807,
+  and `shares` and `rank` to 9,223,372,036,854,775,807.
 
 Some slips can't be told from what was meant, so these are taken as written, with no warning:
 - A repeated row, which is paid twice.
