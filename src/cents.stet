@@ -23,25 +23,25 @@ pub spec fn nearest_cent(numerator: Int, denominator: Int) -> Int {
 }
 
 // True if whoever was rounded up would have lost more by rounding down than whoever was rounded
-// down, or as much and came first. A gain is what was paid less what was due, where `cent` is one
-// cent.
-pub spec fn is_fairly_rounded(gains: [Int], cent: Int) -> Bool {
-  every up in 0..gains.size {
-    every down in 0..gains.size {
-      if gains[up] > 0 and gains[down] <= 0 {
-        cent - gains[up] > -gains[down] or (cent - gains[up] == -gains[down] and up < down)
+// down, or as much and came first. An error is what was paid less what was due, where `cent` is
+// one cent.
+pub spec fn is_fairly_rounded(errors: [Int], cent: Int) -> Bool {
+  every up in 0..errors.size {
+    every down in 0..errors.size {
+      if errors[up] > 0 and errors[down] <= 0 {
+        cent - errors[up] > -errors[down] or (cent - errors[up] == -errors[down] and up < down)
       }
     }
   }
 }
 
-// True if each holder's rows gain less than a cent in all, and lose less, and the rounding is fair
+// True if each holder's rows are off by less than a cent in all, and the rounding is fair
 // both among the holders and among the rows of each.
-pub spec fn is_rounded_by_holder(gains: [Int], holders: [List<Int>], cent: Int) -> Bool {
-  is_partition(holders, gains.size)
-    and every rows in holders { -cent < rows.sum(row => gains[row]) < cent }
-    and is_fairly_rounded(holders.map(rows => rows.sum(row => gains[row])), cent)
-    and every rows in holders { is_fairly_rounded(rows.map(row => gains[row]), cent) }
+pub spec fn is_rounded_by_holder(errors: [Int], holders: [List<Int>], cent: Int) -> Bool {
+  is_partition(holders, errors.size)
+    and every rows in holders { -cent < rows.sum(row => errors[row]) < cent }
+    and is_fairly_rounded(holders.map(rows => rows.sum(row => errors[row])), cent)
+    and every rows in holders { is_fairly_rounded(rows.map(row => errors[row]), cent) }
 }
 
 // Each row's amount is a numerator over `denominator`, in cents, and `holders` lists the rows of
@@ -78,7 +78,7 @@ pub fn apportion_by_holder(
     }
 
     own = rows.map(row => numerators[row])
-    subtotals.push(add_up(own))
+    subtotals.push(compute_total_of(own))
     owed.push(own)
   }
 
@@ -100,26 +100,26 @@ pub fn apportion_by_holder(
 
   proof subtotals_add_up(holders, cents)
 
-  // So each holder gains what the first rounding gave them, and each row what the second did.
+  // So each holder's error is from the first rounding, and each row's is from the second.
   spec cent = denominator.value()
-  spec gains = range_list(0, cents.size).map(i => cents[i] * cent - numerators[i].value())
+  spec errors = range_list(0, cents.size).map(i => cents[i] * cent - numerators[i].value())
   prove every at, rows in holders {
-    rows.sum(row => gains[row]) == totals[at] * cent - subtotals[at].value()
+    rows.sum(row => errors[row]) == totals[at] * cent - subtotals[at].value()
   } by {
-    gains_add_up(rows, gains, cents, exact, cent)
+    rounding_errors_add_up(rows, errors, cents, exact, cent)
   }
 
-  prove holders.map(rows => rows.sum(row => gains[row]))
+  prove holders.map(rows => rows.sum(row => errors[row]))
     == range_list(0, totals.size).map(at => totals[at] * cent - subtotals[at].value())
-  prove every at, rows in holders { is_fairly_rounded(rows.map(row => gains[row]), cent) } by {
-    prove rows.map(row => gains[row])
+  prove every at, rows in holders { is_fairly_rounded(rows.map(row => errors[row]), cent) } by {
+    prove rows.map(row => errors[row])
       == range_list(0, paid[at].size).map(i => paid[at][i] * cent - owed[at][i].value())
   }
 
   cents
 }
 
-pub fn add_up(numbers: [Integer]) -> Integer {
+pub fn compute_total_of(numbers: [Integer]) -> Integer {
   claim result.value() == total_of(numbers)
 
   var sum = Integer.from_int(0)
@@ -163,13 +163,13 @@ fn apportion(total: Int, numerators: [Integer], denominator: Integer) -> List<In
   by_loss = losses.sorted_indexes((a, b) => a.compare(b) > 0)
   proof enough_have_lost(losses, by_loss, left_over, denominator.value())
   spec rounded_down = cents
-  for rank in 0..left_over {
-    invariant cents.size == losses.size and cents.sum() == rounded_down.sum() + rank
-    invariant every later in rank..by_loss.size {
+  for place in 0..left_over {
+    invariant cents.size == losses.size and cents.sum() == rounded_down.sum() + place
+    invariant every later in place..by_loss.size {
       cents[by_loss[later]] == rounded_down[by_loss[later]]
     }
 
-    invariant every earlier in 0..rank {
+    invariant every earlier in 0..place {
       cents[by_loss[earlier]] == rounded_down[by_loss[earlier]] + 1
     }
 
@@ -178,8 +178,8 @@ fn apportion(total: Int, numerators: [Integer], denominator: Integer) -> List<In
     }
 
     // No amount can pass the total, so this fits.
-    proof item_within_sum(cents, by_loss[rank])
-    cents[by_loss[rank]] += 1
+    proof item_within_sum(cents, by_loss[place])
+    cents[by_loss[place]] += 1
   }
 
   // Only the first `left_over` by loss were rounded up.

@@ -2,7 +2,7 @@
 part proofs/comparison
 
 import ./cap_table { CapTable }
-import ./cents { gains_add_up, is_within_a_cent }
+import ./cents { rounding_errors_add_up, is_within_a_cent }
 import ./holders {
   Account, Line, accounts_of, assigned_in, due_in, excess_in, is_as_first_listed, is_by_holder,
   rows_by_holder,

@@ -3,7 +3,7 @@ part proofs/ranks
 
 import big { Integer }
 import ./securities { Amount, Security }
-import ./solver { owed_to, total_owed }
+import ./solver { compute_total_owed, total_owed }
 
 // The first rank that's short, what's left of the offer for it, and what it's owed, in cents.
 pub data Shortfall { rank: Int, left: i128, owed: i128 }
@@ -26,7 +26,7 @@ pub spec fn part_due(security: Security, shortfall: Shortfall) -> Int {
   if security.rank() == shortfall.rank { security.owed().units * shortfall.left } else { 0 }
 }
 
-fn owed_up_to(securities: [Security], rank: Int) -> i128 {
+fn compute_owed_through(securities: [Security], rank: Int) -> i128 {
   claim result == owed_through(securities, rank)
 
   securities.sum(security => if security.rank() <= rank { i128(security.owed().units) } else { 0 })
@@ -36,7 +36,7 @@ pub fn shortfall_of(securities: [Security], offer: Amount) -> Shortfall? {
   claim (result is none) == (offer.units >= total_owed(securities))
   claim if result is some(shortfall) { is_shortfall(shortfall, securities, offer.units) }
 
-  if owed_to(securities).compare(Integer.from_int(offer.units)) <= 0 { return none }
+  if compute_total_owed(securities).compare(Integer.from_int(offer.units)) <= 0 { return none }
 
   // Every row could have a rank of its own, so this bisects, and doesn't try each in turn.
   ranks = securities.map(security => security.rank())
@@ -45,9 +45,17 @@ pub fn shortfall_of(securities: [Security], offer: Amount) -> Shortfall? {
     invariant owed_through(securities, low - 1) <= offer.units < owed_through(securities, high)
 
     middle = low + (high - low) / 2
-    if offer.units < owed_up_to(securities, middle) { high = middle } else { low = middle + 1 }
+    if offer.units < compute_owed_through(securities, middle) {
+      high = middle
+    } else {
+      low = middle + 1
+    }
   }
 
-  earlier = owed_up_to(securities, low - 1)
-  Shortfall { rank: low, left: offer.units - earlier, owed: owed_up_to(securities, low) - earlier }
+  earlier = compute_owed_through(securities, low - 1)
+  Shortfall {
+    rank: low,
+    left: offer.units - earlier,
+    owed: compute_owed_through(securities, low) - earlier,
+  }
 }

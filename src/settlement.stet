@@ -3,7 +3,7 @@ part proofs/settlement
 
 import big { Integer }
 import ./cents {
-  add_up, apportion_by_holder, holders_get_nearest, is_nearest_cent, is_rounded_by_holder,
+  compute_total_of, apportion_by_holder, holders_get_nearest, is_nearest_cent, is_rounded_by_holder,
   is_within_a_cent, nearest_cent, total_of,
 }
 import ./partition { is_partition }
@@ -211,7 +211,7 @@ pub fn offer_at(securities: [Security], price: Price) -> Amount? {
   claim (result is none) == (total_at(securities, price) > Int.max_value())
   claim if result is some(offer) { offer.units == total_at(securities, price) }
 
-  due = add_up(securities.map(security => due_at(security, price)))
+  due = compute_total_of(securities.map(security => due_at(security, price)))
   prove due.value() == securities.sum(security => worth(security, price)) and due.value() >= 0
   cents = due.div_rounded(price.shares.mul_int(micros_per_cent), :half_up)
     else panic("a price has at least one share")

@@ -40,13 +40,13 @@ pub fn threshold_of(security: Security) -> Price {
   claim is_threshold(result, security)
 
   match security {
-    :shares(count) | :participating(count, _) => per_share(0, count)
+    :shares(count) | :participating(count, _) => spread_over(0, count)
     :options(count, exercise_price) => {
       Price(Integer.from_int(exercise_price.units).mul_int(count), Integer.from_int(count))
     }
-    :bond(count, face_value) => per_share(face_value, count)
-    :preferred(count, preference) => per_share(preference.amount, count)
-    :participating_to_cap(count, terms) => per_share(terms.cap, count)
+    :bond(count, face_value) => spread_over(face_value, count)
+    :preferred(count, preference) => spread_over(preference.amount, count)
+    :participating_to_cap(count, terms) => spread_over(terms.cap, count)
   }
 }
 
@@ -55,10 +55,10 @@ pub fn price_at_cap(count: ShareCount, terms: CappedPreference) -> Price {
   claim result.micros.value() == (terms.cap.units - terms.preference.amount.units) * 10_000
   claim result.shares.value() == count
 
-  per_share(terms.cap - terms.preference.amount, count)
+  spread_over(terms.cap - terms.preference.amount, count)
 }
 
-fn per_share(amount: Amount, count: ShareCount) -> Price {
+fn spread_over(amount: Amount, count: ShareCount) -> Price {
   Price(Integer.from_int(amount.units).mul_int(micros_per_cent), Integer.from_int(count))
 }
 
@@ -71,14 +71,14 @@ fn steps_of(security: Security) -> List<Step> {
 
   // These shares take part from the start, drop out at their cap, and come back when they convert.
   [
-    Step { threshold: per_share(0, count) },
+    Step { threshold: spread_over(0, count) },
     Step { threshold: price_at_cap(count, terms), drops_out: true },
     last,
   ]
 }
 
 // All the face values and preferences, in cents.
-pub fn owed_to(securities: [Security]) -> Integer {
+pub fn compute_total_owed(securities: [Security]) -> Integer {
   claim result.value() == total_owed(securities)
 
   var owed = Integer.from_int(0)
@@ -96,7 +96,8 @@ pub fn exact_price(securities: [Security], offer: Amount) -> Price {
 
   claim if offer.units <= total_owed(securities) { result.micros.value() == 0 }
 
-  surplus = Integer.from_int(offer.units).sub(owed_to(securities)).mul_int(micros_per_cent)
+  surplus =
+    Integer.from_int(offer.units).sub(compute_total_owed(securities)).mul_int(micros_per_cent)
   if surplus.sign() <= 0 {
     zero = Price.zero()
     proof worth_at_zero(securities, zero)  // This covers an offer that's just what's owed.
@@ -115,15 +116,15 @@ pub fn exact_price(securities: [Security], offer: Amount) -> Price {
   proof permutation_sum(steps, unsorted, step => direction(step) * step.threshold.shares.value())
   price = climb(steps, surplus)
 
-  // Sorting the steps doesn't change what they gain in all.
-  proof permutation_sum(steps, unsorted, step => gain(step, price))
-  proof worth_is_owed_and_gains(securities, price)
+  // Sorting the steps doesn't change what they add in all.
+  proof permutation_sum(steps, unsorted, step => added_worth(step, price))
+  proof total_is_owed_and_added(securities, price)
 
   // The surplus is what's left after the face values and preferences.
   prove surplus.value() == (offer.units - total_owed(securities)) * 10_000
 
-  // The gains use up just that much.
-  prove unsorted.sum(step => gain(step, price)) == surplus.value() * price.shares.value()
+  // The steps add just that much.
+  prove unsorted.sum(step => added_worth(step, price)) == surplus.value() * price.shares.value()
   price
 }
 
@@ -132,15 +133,16 @@ pub fn exact_price(securities: [Security], offer: Amount) -> Price {
 // isn't a Price until the end, since there may be no shares partway through steps that tie.
 fn climb(steps: [Step], surplus: Integer) -> Price {
   proved require surplus.value() > 0 and is_rising(steps) and net_shares(steps) > 0
-  claim steps.sum(step => gain(step, result)) == surplus.value() * result.shares.value()
+  claim steps.sum(step => added_worth(step, result)) == surplus.value() * result.shares.value()
 
   var micros = surplus, shares = Integer.from_int(0), taken = 0
-  while taken < steps.size and is_above(micros, shares, steps[taken].threshold) {
+  while taken < steps.size and fraction_is_above(micros, shares, steps[taken].threshold) {
     invariant micros.value() == surplus.value() + net_micros(steps[..taken])
     invariant shares.value() == net_shares(steps[..taken])
 
     // The price stays above the threshold of every step that has been taken.
-    invariant taken == 0 or is_over(micros.value(), shares.value(), steps[taken - 1].threshold)
+    invariant taken == 0
+      or fraction_exceeds(micros.value(), shares.value(), steps[taken - 1].threshold)
 
     step = steps[taken]
     if step.drops_out {
@@ -155,12 +157,13 @@ fn climb(steps: [Step], surplus: Integer) -> Price {
   prove taken >= 1
   proof stops_at_a_price(steps, taken, micros.value(), shares.value())
   price = Price(micros, shares)
-  proof gains_in_interval(steps, taken, price)
+  proof added_in_interval(steps, taken, price)
   price
 }
 
-fn is_above(micros: Integer, shares: Integer, threshold: Price) -> Bool {
-  claim result == is_over(micros.value(), shares.value(), threshold)
+// `Price.is_above`, for a fraction that may have no shares, and so isn't a Price yet.
+fn fraction_is_above(micros: Integer, shares: Integer, threshold: Price) -> Bool {
+  claim result == fraction_exceeds(micros.value(), shares.value(), threshold)
 
   micros.mul(threshold.shares).compare(threshold.micros.mul(shares)) > 0
 }

@@ -32,11 +32,11 @@ test "shares are worthless until the bonds are covered" {
 }
 
 fn step_at(amount: Amount, count: ShareCount, drops_out: Bool = false) -> Step {
-  Step { threshold: per_share(amount, count), drops_out }
+  Step { threshold: spread_over(amount, count), drops_out }
 }
 
 fn climbed(steps: [Step], surplus: Amount) -> Text {
-  climb(steps, per_share(surplus, 1).micros).exact_text()
+  climb(steps, spread_over(surplus, 1).micros).exact_text()
 }
 
 test "shares that drop out keep what they're worth at their threshold, and leave the rest" {

@@ -18,7 +18,7 @@ proof fn enough_have_lost(losses: [Integer], by_loss: [Int], left_over: Int, cen
   }
 
   claim 0 <= left_over <= losses.size
-  claim every rank in 0..left_over { losses[by_loss[rank]].value() > 0 }
+  claim every place in 0..left_over { losses[by_loss[place]].value() > 0 }
 
   sum_bounds(losses, loss => loss.value(), 0, cent)
   prove every at in by_loss + range_list(0, losses.size) {
@@ -47,13 +47,13 @@ proof fn item_within_sum(amounts: [Int], at: Int) {
 }
 
 proof fn first_by_loss_is_fair(
-  gains: [Int],
+  errors: [Int],
   losses: [Integer],
   by_loss: [Int],
   left_over: Int,
   cent: Int,
 ) {
-  require gains.size == losses.size, by_loss.size == losses.size, 0 <= left_over <= losses.size
+  require errors.size == losses.size, by_loss.size == losses.size, 0 <= left_over <= losses.size
   require every loss in losses { 0 <= loss.value() < cent }
   require every at in by_loss { 0 <= at < losses.size },
     every at in 0..losses.size { by_loss.has(at) }
@@ -64,36 +64,45 @@ proof fn first_by_loss_is_fair(
     }
   }
 
-  require every rank, at in by_loss {
-    gains[at] == if rank < left_over { cent - losses[at].value() } else { -losses[at].value() }
+  require every place, at in by_loss {
+    errors[at] == if place < left_over { cent - losses[at].value() } else { -losses[at].value() }
   }
 
-  claim is_fairly_rounded(gains, cent)
+  claim is_fairly_rounded(errors, cent)
 }
 
-// What some rows gain in all is all that they're paid, less all that they're due.
-pub proof fn gains_add_up(rows: [Int], gains: [Int], paid: [Int], due: [Int], cent: Int) {
-  require paid.size == gains.size and due.size == gains.size
+// The error of some rows together is all that they're paid, less all that they're due.
+pub proof fn rounding_errors_add_up(
+  rows: [Int],
+  errors: [Int],
+  paid: [Int],
+  due: [Int],
+  cent: Int,
+) {
+  require paid.size == errors.size and due.size == errors.size
   require every row in rows {
-    0 <= row < gains.size and gains[row] == paid[row] * cent - due[row]
+    0 <= row < errors.size and errors[row] == paid[row] * cent - due[row]
   }
 
-  claim rows.sum(row => gains[row]) == rows.sum(row => paid[row]) * cent - rows.sum(row => due[row])
+  claim rows.sum(row => errors[row])
+    == rows.sum(row => paid[row]) * cent - rows.sum(row => due[row])
 
-  if rows.size > 0 { gains_add_up(rows[..rows.size - 1], gains, paid, due, cent) }
+  if rows.size > 0 {
+    rounding_errors_add_up(rows[..rows.size - 1], errors, paid, due, cent)
+  }
 }
 
 // If the holders' nearest cents add up to what's paid, those are what they get.
 pub proof fn holders_get_nearest(
   holders: [List<Int>],
-  gains: [Int],
+  errors: [Int],
   paid: [Int],
   due: [Int],
   cent: Int,
 ) {
-  require cent > 0, paid.size == gains.size, due.size == gains.size
-  require every row, gain in gains { gain == paid[row] * cent - due[row] }
-  require is_rounded_by_holder(gains, holders, cent)
+  require cent > 0, paid.size == errors.size, due.size == errors.size
+  require every row, error in errors { error == paid[row] * cent - due[row] }
+  require is_rounded_by_holder(errors, holders, cent)
   require holders.sum(rows => nearest_cent(rows.sum(row => due[row]), cent)) == paid.sum()
   claim every rows in holders {
     rows.sum(row => paid[row]) == nearest_cent(rows.sum(row => due[row]), cent)
@@ -101,13 +110,13 @@ pub proof fn holders_get_nearest(
 
   subtotals_add_up(holders, paid)
   prove every rows in holders {
-    rows.sum(row => gains[row]) == rows.sum(row => paid[row]) * cent - rows.sum(row => due[row])
+    rows.sum(row => errors[row]) == rows.sum(row => paid[row]) * cent - rows.sum(row => due[row])
   } by {
-    gains_add_up(rows, gains, paid, due, cent)
+    rounding_errors_add_up(rows, errors, paid, due, cent)
   }
 
   fair_is_nearest(
-    holders.map(rows => rows.sum(row => gains[row])),
+    holders.map(rows => rows.sum(row => errors[row])),
     holders.map(rows => rows.sum(row => paid[row])),
     holders.map(rows => rows.sum(row => due[row])),
     holders.map(rows => nearest_cent(rows.sum(row => due[row]), cent)),
@@ -117,24 +126,24 @@ pub proof fn holders_get_nearest(
 
 // One amount could only be paid more than its nearest cent if another were paid less, and the
 // second would have had the better right to that cent.
-proof fn fair_is_nearest(gains: [Int], paid: [Int], due: [Int], nearest: [Int], cent: Int) {
-  require cent > 0, paid.size == gains.size, due.size == gains.size, nearest.size == gains.size
-  require every i, gain in gains {
-    gain == paid[i] * cent - due[i]
-      and -cent < gain < cent
+proof fn fair_is_nearest(errors: [Int], paid: [Int], due: [Int], nearest: [Int], cent: Int) {
+  require cent > 0, paid.size == errors.size, due.size == errors.size, nearest.size == errors.size
+  require every i, error in errors {
+    error == paid[i] * cent - due[i]
+      and -cent < error < cent
       and is_nearest_cent(nearest[i], due[i], cent)
   }
 
-  require is_fairly_rounded(gains, cent), paid.sum() == nearest.sum()
+  require is_fairly_rounded(errors, cent), paid.sum() == nearest.sum()
   claim paid == nearest
 
   // The first would have lost under half a cent by rounding down, and the second lost at least
   // half.
-  prove every i, gain in gains {
-    if paid[i] > nearest[i] { 2 * gain > cent }
+  prove every i, error in errors {
+    if paid[i] > nearest[i] { 2 * error > cent }
   }
 
-  prove every i, gain in gains {
-    if paid[i] < nearest[i] { 2 * gain <= -cent }
+  prove every i, error in errors {
+    if paid[i] < nearest[i] { 2 * error <= -cent }
   }
 }

@@ -27,16 +27,16 @@ proof fn holder_is_paid(
   prove due_in(lines) == rows.sum(row => paid[row])
   if shortfall is some(short) {
     due = securities.map(security => part_due(security, short))
-    gains = range_list(0, exact.payments.size)
+    errors = range_list(0, exact.payments.size)
       .map(i => exact.payments[i].amount.units * short.owed - part_due(securities[i], short))
-    gains_add_up(rows, gains, paid, due, short.owed)
+    rounding_errors_add_up(rows, errors, paid, due, short.owed)
     prove lines.sum(line => part_due(line.security, short)) == rows.sum(row => due[row])
   } else {
     cent = 10_000 * exact.price.shares.value()
     due = securities.map(security => worth(security, exact.price))
-    gains = range_list(0, exact.payments.size)
+    errors = range_list(0, exact.payments.size)
       .map(i => exact.payments[i].amount.units * cent - worth(securities[i], exact.price))
-    gains_add_up(rows, gains, paid, due, cent)
+    rounding_errors_add_up(rows, errors, paid, due, cent)
     prove lines.sum(line => worth(line.security, exact.price)) == rows.sum(row => due[row])
   }
 }

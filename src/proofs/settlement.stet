@@ -84,7 +84,7 @@ proof fn nearest_if_they_add_up(
   cent = 10_000 * price.shares.value()
   paid = payments.map(payment => payment.amount.units)
   due = securities.map(security => worth(security, price))
-  gains = range_list(0, payments.size)
+  errors = range_list(0, payments.size)
     .map(i => payments[i].amount.units * cent - worth(securities[i], price))
   prove every rows in holders {
     total_at(rows.map(row => securities[row]), price)
@@ -93,6 +93,6 @@ proof fn nearest_if_they_add_up(
   }
 
   if holders.sum(rows => nearest_cent(rows.sum(row => due[row]), cent)) == paid.sum() {
-    holders_get_nearest(holders, gains, paid, due, cent)
+    holders_get_nearest(holders, errors, paid, due, cent)
   }
 }

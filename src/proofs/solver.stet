@@ -34,7 +34,7 @@ spec fn is_small(price: Price) -> Bool {
   price.micros.magnitude.limbs.size <= 4 and price.shares.magnitude.limbs.size <= 4
 }
 
-spec fn is_over(micros: Int, shares: Int, threshold: Price) -> Bool {
+spec fn fraction_exceeds(micros: Int, shares: Int, threshold: Price) -> Bool {
   micros * threshold.shares.value() > threshold.micros.value() * shares
 }
 
@@ -43,7 +43,7 @@ spec fn direction(step: Step) -> Int {
 }
 
 // What a step adds to a security's worth, on the same scale as `worth`.
-spec fn gain(step: Step, price: Price) -> Int {
+spec fn added_worth(step: Step, price: Price) -> Int {
   excess = price.micros.value() * step.threshold.shares.value()
     - step.threshold.micros.value() * price.shares.value()
   if excess <= 0 { 0 } else if step.drops_out { -excess } else { excess }
@@ -67,36 +67,36 @@ proof fn can_be_sorted(steps: [Step]) {
   claim is_strict_weak_order(steps, (a, b) => b.threshold.exceeds(a.threshold))
 }
 
-proof fn gains_below(steps: [Step], price: Price) {
+proof fn added_below(steps: [Step], price: Price) {
   require every step in steps { price.exceeds(step.threshold) }
-  claim steps.sum(step => gain(step, price))
+  claim steps.sum(step => added_worth(step, price))
     == price.micros.value() * net_shares(steps) - net_micros(steps) * price.shares.value()
 
-  if steps.size > 0 { gains_below(steps[..steps.size - 1], price) }
+  if steps.size > 0 { added_below(steps[..steps.size - 1], price) }
 }
 
-// Between two neighboring thresholds, just the steps up to the lower one gain anything.
-proof fn gains_in_interval(steps: [Step], taken: Int, price: Price) {
+// Between two neighboring thresholds, just the steps up to the lower one add anything.
+proof fn added_in_interval(steps: [Step], taken: Int, price: Price) {
   require is_rising(steps), 1 <= taken <= steps.size
   require price.exceeds(steps[taken - 1].threshold)
   require taken == steps.size or not price.exceeds(steps[taken].threshold)
-  claim steps.sum(step => gain(step, price))
+  claim steps.sum(step => added_worth(step, price))
     == price.micros.value() * net_shares(steps[..taken])
       - net_micros(steps[..taken]) * price.shares.value()
 
-  gains_below(steps[..taken], price)
-  sum_bounds(steps[taken..], step => gain(step, price), 0, 0)
+  added_below(steps[..taken], price)
+  sum_bounds(steps[taken..], step => added_worth(step, price), 0, 0)
 }
 
 // Some shares take part wherever the climb stops: past the last step they all do, and before that
 // the price couldn't be above one threshold and not the next without any.
 proof fn stops_at_a_price(steps: [Step], taken: Int, micros: Int, shares: Int) {
   require is_rising(steps), 1 <= taken <= steps.size
-  require is_over(micros, shares, steps[taken - 1].threshold)
+  require fraction_exceeds(micros, shares, steps[taken - 1].threshold)
   require if taken == steps.size {
     shares > 0
   } else {
-    not is_over(micros, shares, steps[taken].threshold)
+    not fraction_exceeds(micros, shares, steps[taken].threshold)
   }
 
   claim micros > 0 and shares > 0
@@ -112,21 +112,22 @@ proof fn all_take_part_in_the_end(securities: [Security]) {
   }
 }
 
-proof fn worth_is_owed_and_gain(security: Security, steps: [Step], price: Price) {
+proof fn worth_is_owed_and_added(security: Security, steps: [Step], price: Price) {
   require are_steps(steps, security)
   claim worth(security, price)
-    == security.owed().units * 10_000 * price.shares.value() + steps.sum(step => gain(step, price))
+    == security.owed().units * 10_000 * price.shares.value()
+      + steps.sum(step => added_worth(step, price))
 }
 
-proof fn worth_is_owed_and_gains(securities: [Security], price: Price) {
+proof fn total_is_owed_and_added(securities: [Security], price: Price) {
   claim securities.sum(security => worth(security, price))
     == total_owed(securities) * 10_000 * price.shares.value()
-      + securities.flat_map(security => steps_of(security)).sum(step => gain(step, price))
+      + securities.flat_map(security => steps_of(security)).sum(step => added_worth(step, price))
 
   if securities.size > 0 {
     last = securities.size - 1
-    worth_is_owed_and_gains(securities[..last], price)
-    worth_is_owed_and_gain(securities[last], steps_of(securities[last]), price)
+    total_is_owed_and_added(securities[..last], price)
+    worth_is_owed_and_added(securities[last], steps_of(securities[last]), price)
   }
 }
 
