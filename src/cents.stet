@@ -22,9 +22,16 @@ pub spec fn nearest_cent(numerator: Int, denominator: Int) -> Int {
   (2 * numerator + denominator).floor_div(2 * denominator)
 }
 
+// What each was paid less what it was due. `paid` is in cents, while `due` and the result are in
+// parts of a cent, of which there are `cent`.
+pub spec fn rounding_errors(paid: [Int], due: [Int], cent: Int) -> [Int] {
+  require paid.size == due.size
+
+  range_list(0, paid.size).map(i => paid[i] * cent - due[i])
+}
+
 // True if whoever was rounded up would have lost more by rounding down than whoever was rounded
-// down, or as much and came first. An error is what was paid less what was due, where `cent` is
-// one cent.
+// down, or as much and came first.
 pub spec fn is_fairly_rounded(errors: [Int], cent: Int) -> Bool {
   every up in 0..errors.size {
     every down in 0..errors.size {
@@ -37,11 +44,26 @@ pub spec fn is_fairly_rounded(errors: [Int], cent: Int) -> Bool {
 
 // True if each holder's rows are off by less than a cent in all, and the rounding is fair
 // both among the holders and among the rows of each.
-pub spec fn is_rounded_by_holder(errors: [Int], holders: [List<Int>], cent: Int) -> Bool {
+pub spec fn is_rounded_by_holder(paid: [Int], due: [Int], cent: Int, holders: [List<Int>]) -> Bool {
+  if paid.size != due.size { return false }
+
+  errors = rounding_errors(paid, due, cent)
   is_partition(holders, errors.size)
     and every rows in holders { -cent < rows.sum(row => errors[row]) < cent }
     and is_fairly_rounded(holders.map(rows => rows.sum(row => errors[row])), cent)
     and every rows in holders { is_fairly_rounded(rows.map(row => errors[row]), cent) }
+}
+
+spec fn values_of(numbers: [Integer]) -> [Int] { numbers.map(number => number.value()) }
+
+pub spec fn total_of(numbers: [Integer]) -> Int { numbers.sum(number => number.value()) }
+
+pub fn compute_total_of(numbers: [Integer]) -> Integer {
+  claim result.value() == total_of(numbers)
+
+  var sum = Integer.from_int(0)
+  for number in numbers { sum = sum.add(number) }
+  sum
 }
 
 // Each row's amount is a numerator over `denominator`, in cents, and `holders` lists the rows of
@@ -63,11 +85,7 @@ pub fn apportion_by_holder(
     cents >= 0 and is_within_a_cent(cents, numerators[i].value(), denominator.value())
   }
 
-  claim is_rounded_by_holder(
-    range_list(0, result.size).map(i => result[i] * denominator.value() - numerators[i].value()),
-    holders,
-    denominator.value(),
-  )
+  claim is_rounded_by_holder(result, values_of(numerators), denominator.value(), holders)
 
   var owed = List<List<Integer>>(), subtotals = List<Integer>()
   for at, rows in holders {
@@ -82,7 +100,7 @@ pub fn apportion_by_holder(
     owed.push(own)
   }
 
-  spec exact = numerators.map(numerator => numerator.value())
+  spec exact = values_of(numerators)
   prove every at, rows in holders { subtotals[at].value() == rows.sum(row => exact[row]) }
   proof subtotals_add_up(holders, exact)
 
@@ -102,29 +120,20 @@ pub fn apportion_by_holder(
 
   // So each holder's error is from the first rounding, and each row's is from the second.
   spec cent = denominator.value()
-  spec errors = range_list(0, cents.size).map(i => cents[i] * cent - numerators[i].value())
+  spec errors = rounding_errors(cents, exact, cent)
   prove every at, rows in holders {
     rows.sum(row => errors[row]) == totals[at] * cent - subtotals[at].value()
   } by {
-    rounding_errors_add_up(rows, errors, cents, exact, cent)
+    rounding_errors_add_up(rows, cents, exact, cent)
   }
 
   prove holders.map(rows => rows.sum(row => errors[row]))
-    == range_list(0, totals.size).map(at => totals[at] * cent - subtotals[at].value())
+    == rounding_errors(totals, values_of(subtotals), cent)
   prove every at, rows in holders { is_fairly_rounded(rows.map(row => errors[row]), cent) } by {
-    prove rows.map(row => errors[row])
-      == range_list(0, paid[at].size).map(i => paid[at][i] * cent - owed[at][i].value())
+    prove rows.map(row => errors[row]) == rounding_errors(paid[at], values_of(owed[at]), cent)
   }
 
   cents
-}
-
-pub fn compute_total_of(numbers: [Integer]) -> Integer {
-  claim result.value() == total_of(numbers)
-
-  var sum = Integer.from_int(0)
-  for number in numbers { sum = sum.add(number) }
-  sum
 }
 
 // `total` is the amounts' sum, rounded either way. All are rounded down, and the cents that are
@@ -141,7 +150,7 @@ fn apportion(total: Int, numerators: [Integer], denominator: Integer) -> List<In
   }
 
   claim is_fairly_rounded(
-    range_list(0, result.size).map(i => result[i] * denominator.value() - numerators[i].value()),
+    rounding_errors(result, values_of(numerators), denominator.value()),
     denominator.value(),
   )
 
@@ -184,7 +193,7 @@ fn apportion(total: Int, numerators: [Integer], denominator: Integer) -> List<In
 
   // Only the first `left_over` by loss were rounded up.
   proof first_by_loss_is_fair(
-    range_list(0, cents.size).map(i => cents[i] * denominator.value() - numerators[i].value()),
+    rounding_errors(cents, values_of(numerators), denominator.value()),
     losses,
     by_loss,
     left_over,
@@ -193,5 +202,3 @@ fn apportion(total: Int, numerators: [Integer], denominator: Integer) -> List<In
 
   cents
 }
-
-pub spec fn total_of(numbers: [Integer]) -> Int { numbers.sum(number => number.value()) }

@@ -11,7 +11,7 @@ import ./old_method { ThreePasses }
 import ./price { Price }
 import ./ranks { Shortfall, part_due, shortfall_of }
 import ./securities { Amount, Bid, BidPrice, Security }
-import ./settlement { Settlement, is_rounded_in_full, is_rounded_short, total_at }
+import ./settlement { Settlement, cents_paid, is_rounded_in_full, is_rounded_short, total_at }
 import ./solver { worth }
 
 pub type Comparison {
@@ -44,7 +44,7 @@ spec fn is_paid_its_due(lines: [Line], price: Price, shortfall: Shortfall?) -> B
   match shortfall {
     none => {
       exact = lines.sum(line => worth(line.security, price))
-      is_within_a_cent(due_in(lines), exact, 10_000 * price.shares.value())
+      is_within_a_cent(due_in(lines), exact, price.cent())
     }
     some(short) => {
       is_within_a_cent(due_in(lines), lines.sum(line => part_due(line.security, short)), short.owed)

@@ -23,6 +23,15 @@ pub fn Price.given(price: BidPrice) -> Price {
   Price(Integer.from_int(price.units), Integer.from_int(1))
 }
 
+// One cent, on the scale of what's due at this price, which is millionths times `shares`.
+pub spec fn Price.cent(self) -> Int { 10_000 * @shares.value() }
+
+pub fn Price.compute_cent(self) -> Integer {
+  claim result.value() == @cent()
+
+  @shares.mul_int(micros_per_cent)
+}
+
 pub spec fn Price.exceeds(self, other: Price) -> Bool {
   @micros.value() * other.shares.value() > other.micros.value() * @shares.value()
 }

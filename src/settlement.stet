@@ -7,7 +7,7 @@ import ./cents {
   is_within_a_cent, nearest_cent, total_of,
 }
 import ./partition { is_partition }
-import ./price { Price, micros_per_cent }
+import ./price { Price }
 import ./ranks {
   Shortfall, divides_the_ranks, is_shortfall, owed_through, part_due, parts_add_up, shortfall_of,
 }
@@ -21,7 +21,7 @@ pub data Settlement { price: Price, payments: List<Payment> }
 pub spec fn is_paid_in_full(security: Security, payment: Payment, price: Price) -> Bool {
   micros = price.micros.value()
   scale = price.shares.value()
-  cent = 10_000 * scale
+  cent = price.cent()
   paid = payment.amount.units
   match security {
     :shares(count) => payment.outcome is :sold and is_within_a_cent(paid, count * micros, cent)
@@ -98,7 +98,7 @@ pub spec fn is_paid_short(
 // True if preferred shares get at least their preference and their share value, and either give up
 // the preference or stay within their cap. Rounding may move a share value by less than a cent.
 pub spec fn is_fair_to_preferred(security: Security, payment: Payment, price: Price) -> Bool {
-  cent = 10_000 * price.shares.value()
+  cent = price.cent()
   paid = payment.amount.units
   is_converted = payment.outcome is :converted
   is_within_cap = security is not :participating_to_cap(_, terms) or paid <= terms.cap.units
@@ -114,6 +114,10 @@ pub spec fn is_fair_to_preferred(security: Security, payment: Payment, price: Pr
   }
 }
 
+pub spec fn cents_paid(payments: [Payment]) -> [Int] {
+  payments.map(payment => payment.amount.units)
+}
+
 // True if the spare cents went to the right holders and rows, when the offer covers all that.
 pub spec fn is_rounded_in_full(
   securities: [Security],
@@ -121,14 +125,8 @@ pub spec fn is_rounded_in_full(
   payments: [Payment],
   price: Price,
 ) -> Bool {
-  cent = 10_000 * price.shares.value()
-  payments.size == securities.size
-    and is_rounded_by_holder(
-      range_list(0, payments.size)
-        .map(i => payments[i].amount.units * cent - worth(securities[i], price)),
-      holders,
-      cent,
-    )
+  due = securities.map(security => worth(security, price))
+  is_rounded_by_holder(cents_paid(payments), due, price.cent(), holders)
 }
 
 // The same, when it doesn't.
@@ -138,13 +136,8 @@ pub spec fn is_rounded_short(
   payments: [Payment],
   shortfall: Shortfall,
 ) -> Bool {
-  payments.size == securities.size
-    and is_rounded_by_holder(
-      range_list(0, payments.size)
-        .map(i => payments[i].amount.units * shortfall.owed - part_due(securities[i], shortfall)),
-      holders,
-      shortfall.owed,
-    )
+  due = securities.map(security => part_due(security, shortfall))
+  is_rounded_by_holder(cents_paid(payments), due, shortfall.owed, holders)
 }
 
 // `holders` has the positions of each holder's securities, and only affects the spare cents.
@@ -158,8 +151,7 @@ pub fn settle(securities: [Security], holders: [List<Int>], offer: Amount) -> Se
 
   // The price is exact: before any rounding, what everyone is due at it comes to the offer.
   claim if offer.units >= total_owed(securities) {
-    securities.sum(security => worth(security, result.price))
-        == offer.units * 10_000 * result.price.shares.value()
+    securities.sum(security => worth(security, result.price)) == offer.units * result.price.cent()
       and every i, security in securities {
         is_paid_in_full(security, result.payments[i], result.price)
       }
@@ -202,7 +194,7 @@ pub fn settle(securities: [Security], holders: [List<Int>], offer: Amount) -> Se
 
 // What these securities are due together at a price, to the nearest cent.
 pub spec fn total_at(securities: [Security], price: Price) -> Int {
-  nearest_cent(securities.sum(security => worth(security, price)), 10_000 * price.shares.value())
+  nearest_cent(securities.sum(security => worth(security, price)), price.cent())
 }
 
 // The offer that a price makes, or none if that's above the largest amount.
@@ -213,9 +205,9 @@ pub fn offer_at(securities: [Security], price: Price) -> Amount? {
 
   due = compute_total_of(securities.map(security => due_at(security, price)))
   prove due.value() == securities.sum(security => worth(security, price)) and due.value() >= 0
-  cents = due.div_rounded(price.shares.mul_int(micros_per_cent), :half_up)
-    else panic("a price has at least one share")
-  prove is_nearest_cent(cents.value(), due.value(), 10_000 * price.shares.value())
+  cents =
+    due.div_rounded(price.compute_cent(), :half_up) else panic("a price has at least one share")
+  prove is_nearest_cent(cents.value(), due.value(), price.cent())
   prove cents.value() == total_at(securities, price) and cents.value() >= 0
   Money.units(try cents.to_int())
 }
@@ -267,7 +259,7 @@ fn pay_in_full(
   proved require is_within_a_cent(
     offer.units,
     securities.sum(security => worth(security, price)),
-    10_000 * price.shares.value(),
+    price.cent(),
   )
   claim result.size == securities.size
     and result.sum(payment => payment.amount.units) == offer.units
@@ -277,7 +269,7 @@ fn pay_in_full(
   claim is_rounded_in_full(securities, holders, result, price)
 
   dues = securities.map(security => due_at(security, price))
-  cents = apportion_by_holder(offer.units, dues, price.shares.mul_int(micros_per_cent), holders)
+  cents = apportion_by_holder(offer.units, dues, price.compute_cent(), holders)
   payments = List.filled_by(securities.size, i => Payment {
     outcome: outcome_at(securities[i], price),
     amount: Money.units(cents[i]),
@@ -337,10 +329,6 @@ fn pay_short(
     rounding_keeps_ranks(security, payments[i], securities, offer.units, shortfall)
   }
 
-  prove range_list(0, payments.size)
-      .map(i => payments[i].amount.units * shortfall.owed - part_due(securities[i], shortfall))
-    == range_list(0, cents.size).map(i => cents[i] * shortfall.owed - dues[i].value())
-
   payments
 }
 
@@ -374,9 +362,7 @@ fn due_at(security: Security, price: Price) -> Integer {
 }
 
 // An amount, on the same scale as `due_at`.
-fn scaled(amount: Amount, price: Price) -> Integer {
-  price.shares.mul_int(amount.units).mul_int(micros_per_cent)
-}
+fn scaled(amount: Amount, price: Price) -> Integer { price.compute_cent().mul_int(amount.units) }
 
 fn outcome_at(security: Security, price: Price) -> Outcome {
   claim is_chosen(result, security, price)

@@ -19,12 +19,12 @@ pub spec fn worth(security: Security, price: Price) -> Int {
   match security {
     :shares(count) => count * micros
     :options(count, exercise_price) => count * max(micros - exercise_price.units * scale, 0)
-    :bond(count, face_value) => max(count * micros, face_value.units * 10_000 * scale)
-    :preferred(count, preference) => max(count * micros, preference.amount.units * 10_000 * scale)
-    :participating(count, preference) => preference.amount.units * 10_000 * scale + count * micros
+    :bond(count, face_value) => max(count * micros, face_value.units * price.cent())
+    :preferred(count, preference) => max(count * micros, preference.amount.units * price.cent())
+    :participating(count, preference) => preference.amount.units * price.cent() + count * micros
     :participating_to_cap(count, terms) => {
-      uncapped = terms.preference.amount.units * 10_000 * scale + count * micros
-      max(min(uncapped, terms.cap.units * 10_000 * scale), count * micros)
+      uncapped = terms.preference.amount.units * price.cent() + count * micros
+      max(min(uncapped, terms.cap.units * price.cent()), count * micros)
     }
   }
 }
@@ -90,8 +90,7 @@ pub fn exact_price(securities: [Security], offer: Amount) -> Price {
   require not securities.is_empty()
 
   claim if offer.units >= total_owed(securities) {
-    securities.sum(security => worth(security, result))
-      == offer.units * 10_000 * result.shares.value()
+    securities.sum(security => worth(security, result)) == offer.units * result.cent()
   }
 
   claim if offer.units <= total_owed(securities) { result.micros.value() == 0 }
@@ -171,8 +170,8 @@ fn fraction_is_above(micros: Integer, shares: Integer, threshold: Price) -> Bool
 // No second price uses up the same offer, so the order of the rows can't change the price.
 pub proof fn price_is_unique(securities: [Security], offer: Amount, a: Price, b: Price) {
   require securities.any(security => security is :shares(_))
-  require securities.sum(security => worth(security, a)) == offer.units * 10_000 * a.shares.value()
-  require securities.sum(security => worth(security, b)) == offer.units * 10_000 * b.shares.value()
+  require securities.sum(security => worth(security, a)) == offer.units * a.cent()
+  require securities.sum(security => worth(security, b)) == offer.units * b.cent()
   claim not a.exceeds(b) and not b.exceeds(a)
 
   if a.exceeds(b) { total_rises(securities, a, b) }

@@ -72,47 +72,32 @@ proof fn first_by_loss_is_fair(
 }
 
 // The error of some rows together is all that they're paid, less all that they're due.
-pub proof fn rounding_errors_add_up(
-  rows: [Int],
-  errors: [Int],
-  paid: [Int],
-  due: [Int],
-  cent: Int,
-) {
-  require paid.size == errors.size and due.size == errors.size
-  require every row in rows {
-    0 <= row < errors.size and errors[row] == paid[row] * cent - due[row]
-  }
+pub proof fn rounding_errors_add_up(rows: [Int], paid: [Int], due: [Int], cent: Int) {
+  require paid.size == due.size, every row in rows { 0 <= row < paid.size }
 
+  spec errors = rounding_errors(paid, due, cent)
   claim rows.sum(row => errors[row])
     == rows.sum(row => paid[row]) * cent - rows.sum(row => due[row])
 
   if rows.size > 0 {
-    rounding_errors_add_up(rows[..rows.size - 1], errors, paid, due, cent)
+    rounding_errors_add_up(rows[..rows.size - 1], paid, due, cent)
   }
 }
 
 // If the holders' nearest cents add up to what's paid, those are what they get.
-pub proof fn holders_get_nearest(
-  holders: [List<Int>],
-  errors: [Int],
-  paid: [Int],
-  due: [Int],
-  cent: Int,
-) {
-  require cent > 0, paid.size == errors.size, due.size == errors.size
-  require every row, error in errors { error == paid[row] * cent - due[row] }
-  require is_rounded_by_holder(errors, holders, cent)
+pub proof fn holders_get_nearest(holders: [List<Int>], paid: [Int], due: [Int], cent: Int) {
+  require cent > 0, is_rounded_by_holder(paid, due, cent, holders)
   require holders.sum(rows => nearest_cent(rows.sum(row => due[row]), cent)) == paid.sum()
   claim every rows in holders {
     rows.sum(row => paid[row]) == nearest_cent(rows.sum(row => due[row]), cent)
   }
 
+  errors = rounding_errors(paid, due, cent)
   subtotals_add_up(holders, paid)
   prove every rows in holders {
     rows.sum(row => errors[row]) == rows.sum(row => paid[row]) * cent - rows.sum(row => due[row])
   } by {
-    rounding_errors_add_up(rows, errors, paid, due, cent)
+    rounding_errors_add_up(rows, paid, due, cent)
   }
 
   fair_is_nearest(

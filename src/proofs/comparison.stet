@@ -23,20 +23,15 @@ proof fn holder_is_paid(
 
   claim is_paid_its_due(lines, exact.price, shortfall)
 
-  paid = exact.payments.map(payment => payment.amount.units)
+  paid = cents_paid(exact.payments)
   prove due_in(lines) == rows.sum(row => paid[row])
   if shortfall is some(short) {
     due = securities.map(security => part_due(security, short))
-    errors = range_list(0, exact.payments.size)
-      .map(i => exact.payments[i].amount.units * short.owed - part_due(securities[i], short))
-    rounding_errors_add_up(rows, errors, paid, due, short.owed)
+    rounding_errors_add_up(rows, paid, due, short.owed)
     prove lines.sum(line => part_due(line.security, short)) == rows.sum(row => due[row])
   } else {
-    cent = 10_000 * exact.price.shares.value()
     due = securities.map(security => worth(security, exact.price))
-    errors = range_list(0, exact.payments.size)
-      .map(i => exact.payments[i].amount.units * cent - worth(securities[i], exact.price))
-    rounding_errors_add_up(rows, errors, paid, due, cent)
+    rounding_errors_add_up(rows, paid, due, exact.price.cent())
     prove lines.sum(line => worth(line.security, exact.price)) == rows.sum(row => due[row])
   }
 }

@@ -10,14 +10,14 @@ spec fn is_chosen(outcome: Outcome, security: Security, price: Price) -> Bool {
       if micros > exercise_price.units * scale { outcome is :exercised } else { outcome is :lapsed }
     }
     :bond(count, face_value) => {
-      if count * micros > face_value.units * 10_000 * scale {
+      if count * micros > face_value.units * price.cent() {
         outcome is :converted
       } else {
         outcome is :repaid
       }
     }
     :preferred(count, preference) => {
-      if count * micros > preference.amount.units * 10_000 * scale {
+      if count * micros > preference.amount.units * price.cent() {
         outcome is :converted
       } else {
         outcome is :preference
@@ -25,10 +25,10 @@ spec fn is_chosen(outcome: Outcome, security: Security, price: Price) -> Bool {
     }
     :participating(_, _) => outcome is :participated
     :participating_to_cap(count, terms) => {
-      cap = terms.cap.units * 10_000 * scale
+      cap = terms.cap.units * price.cent()
       if count * micros > cap {
         outcome is :converted
-      } else if terms.preference.amount.units * 10_000 * scale + count * micros > cap {
+      } else if terms.preference.amount.units * price.cent() + count * micros > cap {
         outcome is :capped
       } else {
         outcome is :participated
@@ -39,11 +39,7 @@ spec fn is_chosen(outcome: Outcome, security: Security, price: Price) -> Bool {
 
 proof fn rounding_keeps_terms(security: Security, payment: Payment, price: Price) {
   require is_chosen(payment.outcome, security, price)
-  require is_within_a_cent(
-    payment.amount.units,
-    worth(security, price),
-    10_000 * price.shares.value(),
-  )
+  require is_within_a_cent(payment.amount.units, worth(security, price), price.cent())
   claim is_paid_in_full(security, payment, price)
   claim payment.amount >= security.owed()
   claim is_fair_to_preferred(security, payment, price)
@@ -81,11 +77,9 @@ proof fn nearest_if_they_add_up(
     }
   }
 
-  cent = 10_000 * price.shares.value()
-  paid = payments.map(payment => payment.amount.units)
+  cent = price.cent()
+  paid = cents_paid(payments)
   due = securities.map(security => worth(security, price))
-  errors = range_list(0, payments.size)
-    .map(i => payments[i].amount.units * cent - worth(securities[i], price))
   prove every rows in holders {
     total_at(rows.map(row => securities[row]), price)
         == nearest_cent(rows.sum(row => due[row]), cent)
@@ -93,6 +87,6 @@ proof fn nearest_if_they_add_up(
   }
 
   if holders.sum(rows => nearest_cent(rows.sum(row => due[row]), cent)) == paid.sum() {
-    holders_get_nearest(holders, errors, paid, due, cent)
+    holders_get_nearest(holders, paid, due, cent)
   }
 }

@@ -115,13 +115,12 @@ proof fn all_take_part_in_the_end(securities: [Security]) {
 proof fn worth_is_owed_and_added(security: Security, steps: [Step], price: Price) {
   require are_steps(steps, security)
   claim worth(security, price)
-    == security.owed().units * 10_000 * price.shares.value()
-      + steps.sum(step => added_worth(step, price))
+    == security.owed().units * price.cent() + steps.sum(step => added_worth(step, price))
 }
 
 proof fn total_is_owed_and_added(securities: [Security], price: Price) {
   claim securities.sum(security => worth(security, price))
-    == total_owed(securities) * 10_000 * price.shares.value()
+    == total_owed(securities) * price.cent()
       + securities.flat_map(security => steps_of(security)).sum(step => added_worth(step, price))
 
   if securities.size > 0 {
