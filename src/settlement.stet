@@ -203,7 +203,7 @@ pub fn offer_at(securities: [Security], price: Price) -> Amount? {
   claim (result is none) == (total_at(securities, price) > Int.max_value())
   claim if result is some(offer) { offer.units == total_at(securities, price) }
 
-  due = compute_total_of(securities.map(security => due_at(security, price)))
+  due = compute_total_of(securities.map(security => due_at(security, price).amount))
   prove due.value() == securities.sum(security => worth(security, price)) and due.value() >= 0
   cents =
     due.div_rounded(price.compute_cent(), :half_up) else panic("a price has at least one share")
@@ -269,9 +269,10 @@ fn pay_in_full(
   claim is_rounded_in_full(securities, holders, result, price)
 
   dues = securities.map(security => due_at(security, price))
-  cents = apportion_by_holder(offer.units, dues, price.compute_cent(), holders)
+  cents =
+    apportion_by_holder(offer.units, dues.map(due => due.amount), price.compute_cent(), holders)
   payments = List.filled_by(securities.size, i => Payment {
-    outcome: outcome_at(securities[i], price),
+    outcome: dues[i].outcome,
     amount: Money.units(cents[i]),
   })
 
@@ -340,46 +341,35 @@ fn due_when_short(security: Security, shortfall: Shortfall) -> Integer {
   Integer.from_i128(part).mul_int(security.owed().units)
 }
 
-// What a security is due at a price, in millionths times `price.shares`.
-fn due_at(security: Security, price: Price) -> Integer {
-  claim result.value() == worth(security, price) and result.value() >= 0
+// What becomes of a security at a price, and what it's due, on the scale of `Price.cent`.
+data Due { outcome: Outcome, amount: Integer }
+
+fn due_at(security: Security, price: Price) -> Due {
+  claim is_chosen(result.outcome, security, price)
+  claim result.amount.value() == worth(security, price) and result.amount.value() >= 0
 
   threshold = threshold_of(security)
-  given_up = threshold.micros.mul(price.shares)
-  as_shares = threshold.shares.mul(price.micros)
   takes_part = price.is_above(threshold)
-  match security {
-    :shares(_) => as_shares
-    :options(_, _) => if takes_part { as_shares.sub(given_up) } else { Integer.from_int(0) }
-    :bond(_, _) | :preferred(_, _) => if takes_part { as_shares } else { given_up }
-    :participating(_, preference) => as_shares.add(scaled(preference.amount, price))
-    :participating_to_cap(count, terms) => {
-      if takes_part { return as_shares }
-      if price.is_above(price_at_cap(count, terms)) { return scaled(terms.cap, price) }
-      as_shares.add(scaled(terms.preference.amount, price))
-    }
+  share_value = threshold.shares.mul(price.micros)
+  (outcome, amount): (Outcome, Integer) = match security {
+    :shares(_) => (:sold, share_value)
+    :options(_, _) if takes_part =>
+      (:exercised, share_value.sub(threshold.micros.mul(price.shares)))
+    :options(_, _) => (:lapsed, Integer.from_int(0))
+    :bond(_, _) | :preferred(_, _) | :participating_to_cap(_, _) if takes_part =>
+      (:converted, share_value)
+    :bond(_, face_value) => (:repaid, scaled(face_value, price))
+    :preferred(_, preference) => (:preference, scaled(preference.amount, price))
+    :participating_to_cap(count, terms) if price.is_above(price_at_cap(count, terms)) =>
+      (:capped, scaled(terms.cap, price))
+    :participating(_, _) | :participating_to_cap(_, _) =>
+      (:participated, share_value.add(scaled(security.owed(), price)))
   }
+
+  Due { outcome, amount }
 }
 
-// An amount, on the same scale as `due_at`.
 fn scaled(amount: Amount, price: Price) -> Integer { price.compute_cent().mul_int(amount.units) }
-
-fn outcome_at(security: Security, price: Price) -> Outcome {
-  claim is_chosen(result, security, price)
-
-  takes_part = price.is_above(threshold_of(security))
-  match security {
-    :shares(_) => :sold
-    :options(_, _) => if takes_part { :exercised } else { :lapsed }
-    :bond(_, _) => if takes_part { :converted } else { :repaid }
-    :preferred(_, _) => if takes_part { :converted } else { :preference }
-    :participating(_, _) => :participated
-    :participating_to_cap(count, terms) => {
-      if takes_part { return :converted }
-      if price.is_above(price_at_cap(count, terms)) { :capped } else { :participated }
-    }
-  }
-}
 
 table outcome_when_short(security: Security, is_covered: Bool) -> Outcome {
   :shares(_)                  | _     => :sold
