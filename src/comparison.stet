@@ -2,7 +2,8 @@
 part proofs/comparison
 
 import ./cap_table { CapTable }
-import ./cents { rounding_errors_add_up, is_within_a_cent }
+import ./cents { is_within_a_cent, rounding_errors_add_up }
+import ./deal_terms { cents_paid, is_rounded_in_full, is_rounded_short, total_at, worth }
 import ./holders {
   Account, Line, accounts_of, assigned_in, due_in, excess_in, is_as_first_listed, is_by_holder,
   rows_by_holder,
@@ -11,8 +12,7 @@ import ./old_method { ThreePasses }
 import ./price { Price }
 import ./ranks { Shortfall, part_due, shortfall_of }
 import ./securities { Amount, Bid, BidPrice, Security }
-import ./settlement { Settlement, cents_paid, is_rounded_in_full, is_rounded_short, total_at }
-import ./solver { worth }
+import ./settlement { Settlement }
 
 pub type Comparison {
   pub readonly bid: Bid,

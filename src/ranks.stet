@@ -3,14 +3,32 @@ part proofs/ranks
 
 import big { Integer }
 import ./securities { Amount, Security }
-import ./solver { compute_total_owed, total_owed }
 
 // The first rank that's short, what's left of the offer for it, and what it's owed, in cents.
 pub data Shortfall { rank: Int, left: i128, owed: i128 }
 
+// All the face values and preferences, in cents.
+pub spec fn total_owed(securities: [Security]) -> Int {
+  securities.sum(security => security.owed().units)
+}
+
+pub fn compute_total_owed(securities: [Security]) -> Integer {
+  claim result.value() == total_owed(securities)
+
+  var owed = Integer.from_int(0)
+  for security in securities { owed = owed.add_int(security.owed().units) }
+  owed
+}
+
 // What the bonds and the ranks up to this one are owed together, in cents.
 pub spec fn owed_through(securities: [Security], rank: Int) -> Int {
   securities.sum(security => if security.rank() <= rank { security.owed().units } else { 0 })
+}
+
+fn compute_owed_through(securities: [Security], rank: Int) -> i128 {
+  claim result == owed_through(securities, rank)
+
+  securities.sum(security => if security.rank() <= rank { i128(security.owed().units) } else { 0 })
 }
 
 pub spec fn is_shortfall(shortfall: Shortfall, securities: [Security], offer: Int) -> Bool {
@@ -24,12 +42,6 @@ pub spec fn is_shortfall(shortfall: Shortfall, securities: [Security], offer: In
 pub spec fn part_due(security: Security, shortfall: Shortfall) -> Int {
   if security.rank() < shortfall.rank { return security.owed().units * shortfall.owed }
   if security.rank() == shortfall.rank { security.owed().units * shortfall.left } else { 0 }
-}
-
-fn compute_owed_through(securities: [Security], rank: Int) -> i128 {
-  claim result == owed_through(securities, rank)
-
-  securities.sum(security => if security.rank() <= rank { i128(security.owed().units) } else { 0 })
 }
 
 pub fn shortfall_of(securities: [Security], offer: Amount) -> Shortfall? {

@@ -5,34 +5,13 @@
 part proofs/solver
 
 import big { Integer }
+import ./deal_terms { worth }
 import ./price { Price, micros_per_cent }
+import ./ranks { compute_total_owed, total_owed }
 import ./securities { Amount, CappedPreference, Security, ShareCount }
 
 // Above `threshold`, its shares take part, or drop out and keep what they're worth there.
 type Step { threshold: Price, drops_out: Bool = false }
-
-// What a security is worth at a price, in millionths, and times `price.shares` to keep it whole.
-// Only claims use this, and it knows nothing of thresholds.
-pub spec fn worth(security: Security, price: Price) -> Int {
-  micros = price.micros.value()
-  scale = price.shares.value()
-  match security {
-    :shares(count) => count * micros
-    :options(count, exercise_price) => count * max(micros - exercise_price.units * scale, 0)
-    :bond(count, face_value) => max(count * micros, face_value.units * price.cent())
-    :preferred(count, preference) => max(count * micros, preference.amount.units * price.cent())
-    :participating(count, preference) => preference.amount.units * price.cent() + count * micros
-    :participating_to_cap(count, terms) => {
-      uncapped = terms.preference.amount.units * price.cent() + count * micros
-      max(min(uncapped, terms.cap.units * price.cent()), count * micros)
-    }
-  }
-}
-
-// In cents.
-pub spec fn total_owed(securities: [Security]) -> Int {
-  securities.sum(security => security.owed().units)
-}
 
 // The price above which a security takes part for good. Its `micros` is what the holder gives up to
 // take part, and its `shares` is what they get for that.
@@ -75,15 +54,6 @@ fn steps_of(security: Security) -> List<Step> {
     Step { threshold: price_at_cap(count, terms), drops_out: true },
     last,
   ]
-}
-
-// All the face values and preferences, in cents.
-pub fn compute_total_owed(securities: [Security]) -> Integer {
-  claim result.value() == total_owed(securities)
-
-  var owed = Integer.from_int(0)
-  for security in securities { owed = owed.add_int(security.owed().units) }
-  owed
 }
 
 pub fn exact_price(securities: [Security], offer: Amount) -> Price {
