@@ -8,6 +8,7 @@ import ./holders {
   Account, Line, accounts_of, assigned_in, due_in, excess_in, is_as_first_listed, is_by_holder,
   rows_by_holder,
 }
+import ./in_full { offer_at }
 import ./old_method { ThreePasses }
 import ./price { Price }
 import ./ranks { Shortfall, part_due, shortfall_of }
@@ -117,8 +118,7 @@ pub fn offer_of(securities: [Security], bid: Bid) -> Amount {
 
   match bid {
     :total(offer) => offer
-    :per_share(price) => settlement.offer_at(securities, Price.given(price))
-      else fail TooLarge { price }
+    :per_share(price) => offer_at(securities, Price.given(price)) else fail TooLarge { price }
   }
 }
 

@@ -1,4 +1,5 @@
-import ./securities { BidPrice, CappedPreference, PerShare, Preference, Rank, ShareCount }
+import ./in_full { offer_at }
+import ./securities { BidPrice, CappedPreference, Money, PerShare, Preference, Rank, ShareCount }
 
 // Gives each security a holder of its own.
 fn settle_apart(securities: [Security], offer: Amount) -> Settlement {

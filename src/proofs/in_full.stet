@@ -1,0 +1,63 @@
+// Why rounding to cents leaves each security paid by its terms.
+part of in_full
+
+spec fn is_chosen(outcome: Outcome, security: Security, price: Price) -> Bool {
+  micros = price.micros.value()
+  scale = price.shares.value()
+  match security {
+    :shares(_) => outcome is :sold
+    :options(_, exercise_price) => {
+      if micros > exercise_price.units * scale { outcome is :exercised } else { outcome is :lapsed }
+    }
+    :bond(count, face_value) => {
+      if count * micros > face_value.units * price.cent() {
+        outcome is :converted
+      } else {
+        outcome is :repaid
+      }
+    }
+    :preferred(count, preference) => {
+      if count * micros > preference.amount.units * price.cent() {
+        outcome is :converted
+      } else {
+        outcome is :preference
+      }
+    }
+    :participating(_, _) => outcome is :participated
+    :participating_to_cap(count, terms) => {
+      cap = terms.cap.units * price.cent()
+      if count * micros > cap {
+        outcome is :converted
+      } else if terms.preference.amount.units * price.cent() + count * micros > cap {
+        outcome is :capped
+      } else {
+        outcome is :participated
+      }
+    }
+  }
+}
+
+// Rounding moves no amount past a whole cent, such as a face value, a preference or a cap.
+proof fn rounding_keeps_terms(security: Security, payment: Payment, price: Price) {
+  require is_chosen(payment.outcome, security, price)
+  require is_within_a_cent(payment.amount.units, worth(security, price), price.cent())
+  claim is_paid_in_full(security, payment, price)
+  claim payment.amount >= security.owed()
+  claim is_fair_to_preferred(security, payment, price)
+}
+
+proof fn rounding_keeps_all_terms(securities: [Security], payments: [Payment], price: Price) {
+  require payments.size == securities.size
+  require every i, security in securities {
+    is_chosen(payments[i].outcome, security, price)
+      and is_within_a_cent(payments[i].amount.units, worth(security, price), price.cent())
+  }
+
+  claim every i, security in securities {
+    is_paid_in_full(security, payments[i], price)
+      and payments[i].amount >= security.owed()
+      and is_fair_to_preferred(security, payments[i], price)
+  } by {
+    rounding_keeps_terms(security, payments[i], price)
+  }
+}
