@@ -5,6 +5,7 @@ import ./number_limit { NumberLimit }
 import ./securities {
   Amount, CappedPreference, ExercisePrice, Preference, Rank, Security, ShareCount,
 }
+import ./sheet { BadLine }
 
 pub data Holding { holder: Text, security: Security }
 
@@ -34,14 +35,6 @@ pub table Mistake      | message: Str {
   stray_cap            | "only participating rows take a cap"
   low_cap              | "the cap can't be less than the preference"
   no_cap_column        | "participating rows need a cap column, even an empty one"
-  open_quote           | "a quote isn't closed, or its cell has a line break"
-  no_heading           | "a cell is filled in under a blank heading"
-}
-
-pub data BadRow { line: Size, mistake: Mistake }
-
-pub BadRow is Shown {
-  fn text(self) -> Text { "{@mistake.message}, on line {@line}" }
 }
 
 pub data NoShares {}
@@ -129,61 +122,21 @@ fn Row.holding(self) -> Holding {
   Holding { holder: @holder, security: @security() }
 }
 
-// CSV lets a quoted cell run on, so two ditto marks would make one cell of the rows between them.
-// Each line is read by itself here. Its other mistakes are left for the reader of the whole table.
-fn check_quotes_close(text: Str) {
-  for index, line in text.replace("\r\n", "\n").replace("\r", "\n").lines() {
-    if not line.has('"') { continue }
-    _ = csv.rows(line, ',') catch e {
-      if e.kind is :unclosed_quote { fail BadRow { line: index + 1, mistake: :open_quote } }
-    }
-  }
-}
-
-// Rewrites CSV with no spaces around its cells, and an empty line for each blank row, which the
-// reader would otherwise take for the headings or for a short row. Every row stays on its line.
-fn tidied(text: Str) -> Text {
-  leniency = csv.Leniency { trim_around_quotes: true, allow_lone_cr: true }
-  strict = csv.repair(text.trim_prefix("\u{feff}"), ',', leniency)
-  check_quotes_close(strict)
-
-  var reader = csv.reader(strict, ','), tidy = "", line = 1
-  while reader.next() {
-    if reader.row.all(cell => cell.is_blank()) { continue }
-
-    tidy.add("\n".repeat(reader.line - line))
-    csv.add_exact_row(edit tidy, reader.row.map(cell => copy unicode.trim(cell)), ',')
-    line = reader.line + 1
-  }
-
-  tidy
-}
-
-// Such a cell may be the rest of a number that was split at its comma.
-fn check_cells_have_headings(reader: csv.Reader) {
-  for column, cell in reader.row {
-    if not cell.is_blank() and reader.names[column].is_blank() {
-      fail BadRow { line: reader.line, mistake: :no_heading }
-    }
-  }
-}
-
 pub fn CapTable.read(text: Str) -> CapTable {
-  tidy = tidied(text)
-  var reader = csv.named_reader(tidy, ','), holdings = List<Holding>()
-  reader.rename_columns(name => name.lower_ascii())
-  while reader.next() {
-    check_cells_have_headings(reader)
+  var holdings = List<Holding>()
+  sheet.for_each_row(text, reader => {
     row = Row.read(reader)
-    holding = row.holding() catch mistake { fail BadRow { line: reader.line, mistake } }
+    holding = row.holding() catch mistake {
+      fail BadLine { line: reader.line, reason: mistake.message }
+    }
 
     // A cap is optional, so nothing else would show that it was under another heading.
     if row.kind is :participating and reader.get("cap") is none {
-      fail BadRow { line: reader.line, mistake: :no_cap_column }
+      fail BadLine { line: reader.line, reason: Mistake.no_cap_column.message }
     }
 
     holdings.push(holding)
-  }
+  })
 
   if not holdings.any(holding => holding.security is :shares(_)) { fail NoShares {} }
   CapTable { holdings }

@@ -119,9 +119,9 @@ test "a stray quote is refused" {
     kind: :bare_quote,
   }
 
-  expect CapTable.read("{header} \"Bo,shares,1,,\n,\n") fails BadRow {
+  expect CapTable.read("{header} \"Bo,shares,1,,\n,\n") fails BadLine {
     line: 2,
-    mistake: :open_quote,
+    reason: "a quote isn't closed, or its cell has a line break",
   }
 
   expect CapTable.read("{header}\"Bo\" B,shares,1,,") fails csv.ParseError {
