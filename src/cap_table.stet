@@ -20,21 +20,19 @@ pub fn CapTable.securities(self) -> List<Security> {
   @holdings.map(holding => holding.security)
 }
 
-pub table Mistake      | message: Str {
-  no_holder            | "the holder is blank"
-  total_row            | "a row called Total isn't a holding, so leave it out"
-  terms_of_shares      | "shares take no exercise_price or face_value"
-  terms_of_options     | "options need an exercise_price, and take no face_value"
-  terms_of_bond        | "a bond needs a face_value, and takes no exercise_price"
-  stray_exercise_price | "only options take an exercise_price"
-  stray_face_value     | "only a bond takes a face_value"
-  no_preference        | "preferred and participating rows need a preference"
-  no_rank              | "preferred and participating rows need a rank"
-  stray_preference     | "only preferred and participating rows take a preference"
-  stray_rank           | "only preferred and participating rows take a rank"
-  stray_cap            | "only participating rows take a cap"
-  low_cap              | "the cap can't be less than the preference"
-  no_cap_column        | "participating rows need a cap column, even an empty one"
+pub fn CapTable.read(text: Str) -> CapTable {
+  var holdings = List<Holding>()
+  sheet.for_each_row(text, reader => {
+    row = Row.read(reader)
+    holding = row.holding(has_cap_column: reader.get("cap") is not none) catch mistake {
+      fail BadLine { line: reader.line, reason: mistake.reason }
+    }
+
+    holdings.push(holding)
+  })
+
+  if not holdings.any(holding => holding.security is :shares(_)) { fail NoShares {} }
+  CapTable { holdings }
 }
 
 pub data NoShares {}
@@ -81,63 +79,56 @@ fn Row.read(reader: csv.Reader) -> Row {
   }
 }
 
-fn Row.checked_preference(self) -> Preference {
-  amount = @preference else fail Mistake.no_preference
-  rank = @rank else fail Mistake.no_rank
-  Preference { amount, rank }
-}
+data Mistake { reason: Text }
 
-fn Row.participating(self) -> Security {
-  preference = @checked_preference()
-  cap = @cap else return :participating(@shares, preference)
-  if cap < preference.amount { fail Mistake.low_cap }
-  :participating_to_cap(@shares, CappedPreference { preference, cap })
-}
+fn Mistake.new(reason: Str) -> Mistake { Mistake { reason } }
 
-fn Row.security(self) -> Security {
-  if @kind is not :preferred | :participating {
-    if @preference is not none { fail Mistake.stray_preference }
-    if @rank is not none { fail Mistake.stray_rank }
+// What a row means, or why it's refused.
+fn Row.holding(self, has_cap_column: Bool) -> Holding {
+  if @holder.is_empty() { fail Mistake("the holder is blank") }
+  if unicode.name_key(@holder) == "total" {
+    fail Mistake("a row called Total isn't a holding, so leave it out")
   }
 
-  if @kind is not :participating and @cap is not none { fail Mistake.stray_cap }
+  security: Security = match (@kind, @exercise_price, @face_value, @preference, @rank, @cap) {
+    // These are the terms that each kind takes.
+    (:shares, none, none, none, none, none) => :shares(@shares)
+    (:options, some(exercise_price), none, none, none, none) => :options(@shares, exercise_price)
+    (:bond, none, some(face_value), none, none, none) => :bond(@shares, face_value)
+    (:preferred, none, none, some(amount), some(rank), none) =>
+      :preferred(@shares, Preference { amount, rank })
+    (:participating, none, none, some(amount), some(rank), none) => {
+      // A cap is optional, so nothing else would show that it was under another heading.
+      if not has_cap_column {
+        fail Mistake("participating rows need a cap column, even an empty one")
+      }
 
-  match (@kind, @exercise_price, @face_value) {
-    (:shares, none, none) => :shares(@shares)
-    (:options, some(exercise_price), none) => :options(@shares, exercise_price)
-    (:bond, none, some(face_value)) => :bond(@shares, face_value)
-    (:preferred, none, none) => :preferred(@shares, @checked_preference())
-    (:participating, none, none) => @participating()
-    (:shares, _, _) => fail Mistake.terms_of_shares
-    (:options, _, _) => fail Mistake.terms_of_options
-    (:bond, _, _) => fail Mistake.terms_of_bond
-    (:preferred | :participating, some(_), _) => fail Mistake.stray_exercise_price
-    (:preferred | :participating, none, some(_)) => fail Mistake.stray_face_value
+      :participating(@shares, Preference { amount, rank })
+    }
+    (:participating, none, none, some(amount), some(rank), some(cap)) => {
+      if cap < amount { fail Mistake("the cap can't be less than the preference") }
+      :participating_to_cap(@shares, CappedPreference {
+        preference: Preference { amount, rank },
+        cap,
+      })
+    }
+
+    // Any other terms are refused, for the first of these reasons that applies.
+    (:shares | :options | :bond, _, _, some(_), _, _) =>
+      fail Mistake("only preferred and participating rows take a preference")
+    (:shares | :options | :bond, _, _, _, some(_), _) =>
+      fail Mistake("only preferred and participating rows take a rank")
+    (:shares | :options | :bond | :preferred, _, _, _, _, some(_)) =>
+      fail Mistake("only participating rows take a cap")
+    (:shares, _, _, _, _, _) => fail Mistake("shares take no exercise_price or face_value")
+    (:options, _, _, _, _, _) =>
+      fail Mistake("options need an exercise_price, and take no face_value")
+    (:bond, _, _, _, _, _) => fail Mistake("a bond needs a face_value, and takes no exercise_price")
+    (_, some(_), _, _, _, _) => fail Mistake("only options take an exercise_price")
+    (_, _, some(_), _, _, _) => fail Mistake("only a bond takes a face_value")
+    (_, _, _, none, _, _) => fail Mistake("preferred and participating rows need a preference")
+    (_, _, _, _, none, _) => fail Mistake("preferred and participating rows need a rank")
   }
-}
 
-fn Row.holding(self) -> Holding {
-  if @holder.is_empty() { fail Mistake.no_holder }
-  if unicode.name_key(@holder) == "total" { fail Mistake.total_row }
-  Holding { holder: @holder, security: @security() }
-}
-
-pub fn CapTable.read(text: Str) -> CapTable {
-  var holdings = List<Holding>()
-  sheet.for_each_row(text, reader => {
-    row = Row.read(reader)
-    holding = row.holding() catch mistake {
-      fail BadLine { line: reader.line, reason: mistake.message }
-    }
-
-    // A cap is optional, so nothing else would show that it was under another heading.
-    if row.kind is :participating and reader.get("cap") is none {
-      fail BadLine { line: reader.line, reason: Mistake.no_cap_column.message }
-    }
-
-    holdings.push(holding)
-  })
-
-  if not holdings.any(holding => holding.security is :shares(_)) { fail NoShares {} }
-  CapTable { holdings }
+  Holding { holder: @holder, security }
 }

@@ -242,6 +242,17 @@ test "the other kinds take no preference or rank" {
   expect full_refusal("{row},,1,") == "only preferred and participating rows take a rank, on line 3"
 }
 
+test "a row with several wrong terms is refused for just one" {
+  expect full_refusal("Bo,shares,1,2,3,5,1,9")
+    == "only preferred and participating rows take a preference, on line 3"
+  expect full_refusal("Bo,options,1,,3,,1,9")
+    == "only preferred and participating rows take a rank, on line 3"
+  expect full_refusal("Bo,{each("bond", "preferred")},1,2,,,,9")
+    == "only participating rows take a cap, on line 3"
+  expect full_refusal("Bo,preferred,1,2,3,,,") == "only options take an exercise_price, on line 3"
+  expect full_refusal("Bo,participating,1,,3,,,") == "only a bond takes a face_value, on line 3"
+}
+
 test "a preference is an amount, and a rank is a whole number from 1 up" {
   expect full_refusal("Bo,preferred,1,,,-1,1,") == "preference: can't be negative, on line 3"
   expect full_refusal("Bo,preferred,1,,,1.001,1,")
