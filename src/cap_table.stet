@@ -1,7 +1,9 @@
 // Reads a cap table, the list of who holds what, from CSV.
 import csv
+import decimal { Places }
+import format
 import unicode
-import ./number_limit { NumberLimit }
+import ./number_limit { is_too_large }
 import ./securities {
   Amount, CappedPreference, ExercisePrice, Preference, Rank, Security, ShareCount,
 }
@@ -56,26 +58,33 @@ data Row {
 
 Row is csv.Csv
 
-table limit_of(column: Str) -> NumberLimit? {
-  "shares" or "rank"                    => :whole_number
-  "exercise_price"                      => :per_share
-  "face_value" or "preference" or "cap" => :money
-  else                                  => none
-}
-
-// This is for plain digits. The reader refuses 1e30 for its form, just as it does 1e3.
-fn is_too_large(column: Str, cell: Str) -> Bool {
-  limit = limit_of(column) else return false
-  limit.is_exceeded_by(cell) and not cell.lower_ascii().has('e')
-}
-
 fn Row.read(reader: csv.Reader) -> Row {
   reader.decode<Row>(csv.RecordOptions { allow_missing: ["preference", "rank", "cap"] }) catch e {
-    if reader.get(e.column) is some(cell) and is_too_large(e.column, cell) {
+    // This is for plain digits. The reader refuses 1e30 for its form, just as it does 1e3.
+    if reader.get(e.column) is some(cell)
+        and not cell.lower_ascii().has('e')
+        and places_in_column(e.column) is some(places)
+        and is_too_large(cell, places) {
       fail csv.RecordError { column: e.column, line: e.line, message: "too large" }
     }
 
     fail e
+  }
+}
+
+// The decimal places of a column's type in `Row`, or none if that isn't a number.
+fn places_in_column(column: Str) -> Places? {
+  :record(fields) = format.layout<Row, csv.Format>.shape() else panic("Row is a record")
+  field = try fields.first_where(field => field.name == column)
+  places_in(field.shape)
+}
+
+fn places_in(shape: format.Shape) -> Places? {
+  match shape {
+    :int => 0
+    :decimal(places) => Places(places)
+    :optional(inner) | :checked(inner, _) => places_in(inner)
+    else => none
   }
 }
 

@@ -5,10 +5,10 @@ import io
 import system
 import ./cap_table { CapTable }
 import ./comparison { TooLarge }
-import ./number_limit { NumberLimit }
+import ./number_limit { is_too_large }
 import ./old_method
 import ./report { Summary }
-import ./securities { Amount, Bid, BidPrice }
+import ./securities { Bid, Money, PerShare }
 
 type Numbers = List<Text> where it.size > 0
 
@@ -25,30 +25,29 @@ Options is cli.Cli {
   cap_table as "CAP_TABLE", numbers as "OFFER", summary as "-s --summary"
 }
 
-// The numbers are read in a second pass, once it's known which of these they are. Neither type can
-// hold all of the other's values.
-data Offers { offers: List<Amount> }
-data Prices { prices: List<BidPrice> }
-
-Offers is cli.Cli { offers as "OFFER" }
-Prices is cli.Cli { prices as "PRICE" }
-
-fn Options.check_limit(self, limit: NumberLimit, name: LogLine) {
-  if @numbers.any(number => limit.is_exceeded_by(number)) {
-    fail cli.invalid("share-price", "{name}: too large")
-  }
-}
-
+// The numbers come as text, since `per_share` decides their type, and neither type can hold all of
+// the other's values.
 fn Options.bids(self) -> List<Bid> {
-  words = ["--"[..]] + @numbers.map(number => number[..])
   if @per_share {
-    @check_limit(:per_share, "PRICE")
-    cli.parse<Prices>("share-price", words).prices.map(price => Bid.per_share(price))
+    read_numbers<PerShare>(@numbers, "PRICE").map(price => Bid.per_share(price))
   } else {
-    @check_limit(:money, "OFFER")
-    cli.parse<Offers>("share-price", words).offers.map(offer => Bid.total(offer))
+    read_numbers<Money>(@numbers, "OFFER").map(offer => Bid.total(offer))
   }
 }
+
+// `name` is what a message calls them. One that's too large is reported ahead of any other mistake.
+fn read_numbers<D: Decimal>(texts: [Text], name: LogLine) -> List<D> {
+  if texts.any(text => is_too_large(text, D.places)) { fail usage_error("{name}: too large") }
+
+  texts.map(text => {
+    number = D.read(text)
+      else fail usage_error("{name} has to be a number with at most {D.places} decimal places")
+    if number.units < 0 { fail usage_error("{name}: can't be negative") }
+    number
+  })
+}
+
+fn usage_error(message: LogLine) -> cli.Error { cli.invalid("share-price", message) }
 
 fn print_comparisons(table: CapTable, bids: [Bid], only_summary: Bool) {
   // If any offer is too large, this fails before a table is printed.

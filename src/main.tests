@@ -59,6 +59,16 @@ test "a bad offer is refused before anything is printed" with scenarios {
   })
 }
 
+test "a number that's too large is reported first, and otherwise the first bad one is"
+    with scenarios {
+  with_tool(() => {
+    expect run_command("deal x -1 1e17") == refused("OFFER: too large (see --help)")
+    expect run_command("deal -1 x") == refused("OFFER: can't be negative (see --help)")
+    expect run_command("deal x -1")
+      == refused("OFFER has to be a number with at most 2 decimal places (see --help)")
+  })
+}
+
 test "a bad cap table is refused with the reason" with scenarios {
   with_tool(() => {
     expect run_command("missing 1") == refused("missing: no such file or folder")

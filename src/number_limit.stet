@@ -1,18 +1,11 @@
-// Tells whether a number is too large. The CSV and command-line readers refuse such a number
-// themselves, but in the same words as one that has too many decimal places.
-import decimal { Unbounded }
-import ./securities { Money, PerShare }
+// Tells whether a number is too large for its type. The library's readers refuse such a number,
+// but don't tell it from one that has too many decimal places.
+import decimal { Places, Unbounded }
 
-pub type NumberLimit = money | per_share | whole_number
-
-fn NumberLimit.largest(self) -> Unbounded {
-  match self {
-    :money => Unbounded.of(Money.units(Int.max_value()))
-    :per_share => Unbounded.of(PerShare.units(Int.max_value()))
-    :whole_number => Unbounded.of_int(Int.max_value())
-  }
-}
-
-pub fn NumberLimit.is_exceeded_by(self, text: Str) -> Bool {
-  Unbounded.read(text) is some(number) and number.compare(@largest()) > 0
+// An Int or a Decimal holds as many of its smallest unit as an Int does, so its places are all that
+// its limit depends on.
+pub fn is_too_large(text: Str, places: Places) -> Bool {
+  number = Unbounded.read(text) else return false
+  largest = Unbounded.read(decimal.text(Int.max_value(), places)) else panic("it's a number")
+  number.compare(largest) > 0
 }
