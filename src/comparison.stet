@@ -3,16 +3,16 @@ part proofs/comparison
 
 import ./cap_table { CapTable }
 import ./cents { is_within_a_cent, rounding_errors_add_up }
-import ./deal_terms { cents_paid, is_rounded_in_full, is_rounded_short, total_at, worth }
+import ./deal_terms { cents_paid, is_rounded_in_full, is_rounded_short, worth }
 import ./holders {
   Account, Line, accounts_of, assigned_in, due_in, excess_in, is_as_first_listed, is_by_holder,
   rows_by_holder,
 }
-import ./in_full { offer_at }
+import ./offers { Bid, Offer, cents_bid }
 import ./old_method { ThreePasses }
 import ./price { Price }
 import ./ranks { Shortfall, part_due, shortfall_of }
-import ./securities { Amount, Bid, BidPrice, Security }
+import ./securities { Amount, Security }
 import ./settlement { Settlement }
 
 pub type Comparison {
@@ -96,43 +96,20 @@ pub fn Comparison.most_underpaid(self) -> Account? {
   @accounts.filter(account => account.excess() < 0).min_by(account => account.excess())
 }
 
-pub data TooLarge { price: BidPrice }
+pub fn compare(table: CapTable, offer: Offer) -> Comparison {
+  proved require offer.amount.units == cents_bid(table.securities(), offer.bid)
 
-pub TooLarge is Shown {
-  fn text(self) -> Text {
-    "at a price of {@price.text().with_commas().without_trailing_zeros()}, the offer would be too large"
-  }
-}
-
-// The offer that a bid makes, in cents.
-spec fn cents_bid(securities: [Security], bid: Bid) -> Int {
-  match bid {
-    :total(offer) => offer.units
-    :per_share(price) => total_at(securities, Price.given(price))
-  }
-}
-
-pub fn offer_of(securities: [Security], bid: Bid) -> Amount {
-  claim fails == (cents_bid(securities, bid) > Int.max_value())
-  claim if succeeds { result.units == cents_bid(securities, bid) }
-
-  match bid {
-    :total(offer) => offer
-    :per_share(price) => offer_at(securities, Price.given(price)) else fail TooLarge { price }
-  }
-}
-
-pub fn compare(table: CapTable, bid: Bid) -> Comparison {
   claim succeeds == (old_method.estimate returned _)
   claim if succeeds {
-    result.bid == bid and is_as_first_listed(result.accounts, table.holdings)
+    result.bid == offer.bid and is_as_first_listed(result.accounts, table.holdings)
   }
 
-  claim if succeeds { result.offer.units == cents_bid(table.securities(), bid) }
-  claim (fails TooLarge) == (cents_bid(table.securities(), bid) > Int.max_value())
+  claim if succeeds {
+    result.offer.units == cents_bid(table.securities(), offer.bid)
+  }
 
   // A price that was given is never worked back from its offer.
-  claim if succeeds and bid is :per_share(given) {
+  claim if succeeds and offer.bid is :per_share(given) {
     result.exact_price.micros.value() == given.units and result.exact_price.shares.value() == 1
   }
 
@@ -150,13 +127,13 @@ pub fn compare(table: CapTable, bid: Bid) -> Comparison {
   // The old function is asked about the same deal.
   claim before ThreePasses.allocate(asked_securities, asked_offer) {
     asked_securities == table.securities()
-      and asked_offer.units == cents_bid(table.securities(), bid)
+      and asked_offer.units == cents_bid(table.securities(), offer.bid)
   }
 
   // What's due is what's settled for this table and bid, whatever the old function returns.
   claim if succeeds {
     rows = rows_by_holder(table.holdings)
-    exact = match bid {
+    exact = match offer.bid {
       :total(given) => settlement.settle(table.securities(), rows, given)
       :per_share(given) =>
         settlement.settle_at(table.securities(), rows, result.offer, Price.given(given))
@@ -172,16 +149,15 @@ pub fn compare(table: CapTable, bid: Bid) -> Comparison {
 
   securities = table.securities()
   holders = rows_by_holder(table.holdings)
-  offer = offer_of(securities, bid)
-  exact = match bid {
-    :total(_) => settlement.settle(securities, holders, offer)
-    :per_share(price) => settlement.settle_at(securities, holders, offer, Price.given(price))
+  exact = match offer.bid {
+    :total(_) => settlement.settle(securities, holders, offer.amount)
+    :per_share(price) => settlement.settle_at(securities, holders, offer.amount, Price.given(price))
   }
 
-  estimate = old_method.estimate(securities, offer)
+  estimate = old_method.estimate(securities, offer.amount)
   accounts = accounts_of(holders, table.holdings, exact.payments, estimate.payments)
   prove every at, account in accounts {
-    is_paid_its_due(account.lines, exact.price, shortfall_of(securities, offer))
+    is_paid_its_due(account.lines, exact.price, shortfall_of(securities, offer.amount))
   } by {
     holder_is_paid(
       account.lines,
@@ -189,9 +165,15 @@ pub fn compare(table: CapTable, bid: Bid) -> Comparison {
       securities,
       holders,
       exact,
-      shortfall_of(securities, offer),
+      shortfall_of(securities, offer.amount),
     )
   }
 
-  Comparison { bid, offer, exact_price: exact.price, old_price: estimate.price, accounts }
+  Comparison {
+    bid: offer.bid,
+    offer: offer.amount,
+    exact_price: exact.price,
+    old_price: estimate.price,
+    accounts,
+  }
 }

@@ -4,11 +4,12 @@ import cli
 import io
 import system
 import ./cap_table { CapTable }
-import ./comparison { TooLarge }
+import ./comparison
 import ./number_limit { is_too_large }
+import ./offers { Bid, TooLarge, offer_of }
 import ./old_method
 import ./report { Summary }
-import ./securities { Bid, Money, PerShare }
+import ./securities { Money, PerShare }
 
 type Numbers = List<Text> where it.size > 0
 
@@ -50,13 +51,13 @@ fn read_numbers<D: Decimal>(texts: [Text], name: LogLine) -> List<D> {
 fn usage_error(message: LogLine) -> cli.Error { cli.invalid("share-price", message) }
 
 fn print_comparisons(table: CapTable, bids: [Bid], only_summary: Bool) {
-  // If any offer is too large, this fails before a table is printed.
+  // Every offer is worked out first, so that no table is printed if any is too large.
   securities = table.securities()
-  for bid in bids { _ = comparison.offer_of(securities, bid) }
+  offers = bids.map(bid => offer_of(securities, bid))
 
   var summary = Summary()
-  for bid in bids {
-    compared = comparison.compare(table, bid)
+  for offer in offers {
+    compared = comparison.compare(table, offer)
     if not only_summary { Console.print(report.details(compared)) }
     summary.add(compared)
   }

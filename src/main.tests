@@ -582,6 +582,7 @@ test "no table is printed if any price makes too large an offer" with scenarios 
     "--per-share deal.csv 14.50 1000000000000",
     refused("at a price of 1,000,000,000,000, the offer would be too large"),
   )
+  expect ThreePasses.allocate.calls.is_empty()
 }
 
 test "a price with seven decimal places is refused" with scenarios {

@@ -1,4 +1,5 @@
 import ./cap_table { CapTable }
+import ./comparison { compare_bid }
 import ./securities { Amount, CappedPreference }
 
 const deal = """
@@ -9,7 +10,7 @@ const deal = """
   Ann,options,1,12.505,
   """
 
-fn compared(offer: Amount) -> Comparison { comparison.compare(CapTable.read(deal), :total(offer)) }
+fn compared(offer: Amount) -> Comparison { compare_bid(CapTable.read(deal), :total(offer)) }
 
 test "the details have each row, and totals for a holder with several" {
   expect details(compared(25_000)) == """
@@ -26,7 +27,7 @@ test "the details have each row, and totals for a holder with several" {
 }
 
 test "a price that was given is shown with no fraction" {
-  at_price = comparison.compare(CapTable.read(deal), :per_share(12.5))
+  at_price = compare_bid(CapTable.read(deal), :per_share(12.5))
   expect details(at_price).lines()[0]
     == "Offer 25,000.00: exact price 12.500000, old price 7.998801"
   expect details(at_price).lines()[1..] == details(compared(25_000)).lines()[1..]

@@ -8,9 +8,6 @@ pub type PerShare = Decimal(6)
 pub type ExercisePrice = PerShare where it >= 0, "can't be negative"
 pub type BidPrice = PerShare where it >= 0, "can't be negative"
 
-// A bid is for the whole deal, or for each share.
-pub type Bid = total(Amount) | per_share(BidPrice)
-
 pub type ShareCount = Int where it >= 1, "must be at least 1"
 
 // Lower ranks are paid first.
