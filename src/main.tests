@@ -5,19 +5,20 @@ import ./old_method { Estimate, ThreePasses }
 
 const header = "holder,kind,shares,exercise_price,face_value\n"
 
-fn with_tool(scene: fn()) {
-  deal = "{header}Ann,shares,1000,,\nBo,options,3000,10,\n"
-  no_shares = "{header}Bo,options,3000,10,\n"
-  bad_row = "{header}Ann,shares,1000,,\nBo,options,3000,,\n"
-  hostile = "{header}\"A\x1b[2J\x0bB\",shares,1,,\n"
-  files: List<(Str, [u8])> = [
-    ("deal", deal.bytes),
-    ("no-shares", no_shares.bytes),
-    ("bad-row", bad_row.bytes),
-    ("hostile", hostile.bytes),
-  ]
-  scenarios.run(main, autostart: false, files: files, scene)
+const example_deal: Str = embed "../examples/deal.csv"
+const example_preferred: Str = embed "../examples/preferred.csv"
+const one_share = "{header}Ann,shares,1,,\n"
+const shares_and_options = "{header}Ann,shares,1000,,\nBo,options,3000,10,\n"
+
+// Runs the command on a machine whose only file is deal.csv, which holds `deal`.
+fn run(deal: Str, arguments: Str) -> CommandResult {
+  files: List<(Str, [u8])> = [("deal.csv", deal.bytes)]
+  var outcome = CommandResult {}
+  scenarios.run(main, autostart: false, files: files, () => { outcome = run_command(arguments) })
+  outcome
 }
+
+fn printed(lines: Str) -> CommandResult { CommandResult { stdout: "{lines}\n" } }
 
 fn refused(message: Str) -> CommandResult {
   CommandResult { exit_code: 2, stderr: "share-price: {message}\n" }
@@ -44,60 +45,44 @@ const summary = """
   """
 
 test "it prints each offer's payments in the order given, and then the summary" with scenarios {
-  with_tool(() => {
-    expect run_command("deal 2e4 0") == CommandResult { stdout: "{details}\n\n{summary}\n" }
-    expect run_command("--summary deal 20000.00 0") == CommandResult { stdout: "{summary}\n" }
-  })
+  expect run(shares_and_options, "deal.csv 2e4 0") == printed("{details}\n\n{summary}")
+  expect run(shares_and_options, "--summary deal.csv 20000.00 0") == printed(summary)
 }
 
 test "a bad offer is refused before anything is printed" with scenarios {
-  with_tool(() => {
-    expect run_command("deal 1 -1") == refused("OFFER: can't be negative (see --help)")
-    expect run_command("deal 1 1.001")
-      == refused("OFFER has to be a number with at most 2 decimal places (see --help)")
-    expect run_command("deal").exit_code == 2
-  })
+  expect run(one_share, "deal.csv 1 -1") == refused("OFFER: can't be negative (see --help)")
+  expect run(one_share, "deal.csv 1 1.001")
+    == refused("OFFER has to be a number with at most 2 decimal places (see --help)")
+  expect run(one_share, "deal.csv").exit_code == 2
 }
 
 test "a number that's too large is reported first, and otherwise the first bad one is"
     with scenarios {
-  with_tool(() => {
-    expect run_command("deal x -1 1e17") == refused("OFFER: too large (see --help)")
-    expect run_command("deal -1 x") == refused("OFFER: can't be negative (see --help)")
-    expect run_command("deal x -1")
-      == refused("OFFER has to be a number with at most 2 decimal places (see --help)")
-  })
+  expect run(one_share, "deal.csv x -1 1e17") == refused("OFFER: too large (see --help)")
+  expect run(one_share, "deal.csv -1 x") == refused("OFFER: can't be negative (see --help)")
+  expect run(one_share, "deal.csv x -1")
+    == refused("OFFER has to be a number with at most 2 decimal places (see --help)")
 }
 
 test "a bad cap table is refused with the reason" with scenarios {
-  with_tool(() => {
-    expect run_command("missing 1") == refused("missing: no such file or folder")
-    expect run_command("no-shares 1")
-      == refused("no-shares: no row has the kind shares, so there's no share to price")
-    expect run_command("bad-row 1")
-      == refused("bad-row: options need an exercise_price, and take no face_value, on line 3")
-  })
+  expect run(one_share, "missing 1") == refused("missing: no such file or folder")
+  expect run("{header}Bo,options,3000,10,\n", "deal.csv 1")
+    == refused("deal.csv: no row has the kind shares, so there's no share to price")
+  expect run("{header}Ann,shares,1000,,\nBo,options,3000,,\n", "deal.csv 1")
+    == refused("deal.csv: options need an exercise_price, and take no face_value, on line 3")
 }
 
 test "a holder's name can't control the terminal or forge a line" with scenarios {
-  with_tool(
-    () => expect run_command("hostile 1").stdout.contains("\nA\u{fffd}[2J\u{fffd}B  1 share")
-  )
+  hostile = "{header}\"A\x1b[2J\x0bB\",shares,1,,\n"
+  expect run(hostile, "deal.csv 1").stdout.contains("\nA\u{fffd}[2J\u{fffd}B  1 share")
 }
 
 test "a failure of the old function exits with 1" with scenarios {
   ThreePasses.allocate.answer_next(Estimate { price: 1.0, payments: [] })
-  with_tool(() => {
-    expect run_command("deal 1") == CommandResult {
-      exit_code: 1,
-      stderr: "share-price: the old function didn't give one payment for each row\n",
-    }
-  })
-}
-
-fn expect_run(deal: Str, command: Str, expected: CommandResult) {
-  files: List<(Str, [u8])> = [("deal.csv", deal.bytes)]
-  scenarios.run(main, autostart: false, files: files, () => expect run_command(command) == expected)
+  expect run(shares_and_options, "deal.csv 1") == CommandResult {
+    exit_code: 1,
+    stderr: "share-price: the old function didn't give one payment for each row\n",
+  }
 }
 
 test "preferred shares convert a cent past their preference" with scenarios {
@@ -106,7 +91,7 @@ test "preferred shares convert a cent past their preference" with scenarios {
     Ann,shares,300,,,,
     Fund,preferred,100,,,500,1
     """
-  printed = """
+  tables = """
     Offer 1,100.00: exact price 2.000000 (600 / 300), old price 2.750000
     Holder  Holding                                      Outcome      Payment  Old outcome  Old payment          Old error
     Ann     300 shares                                   sold          600.00  sold              825.00    225.00 too much
@@ -130,7 +115,7 @@ test "preferred shares convert a cent past their preference" with scenarios {
     2,000.00     5.000000   5.000000      0.00        0.00  nobody         nobody
     2,000.04     5.000100   5.000100      0.00        0.00  nobody         nobody
     """
-  expect_run(deal, "deal.csv 1100 2000 2000.04", CommandResult { stdout: "{printed}\n" })
+  expect run(deal, "deal.csv 1100 2000 2000.04") == printed(tables)
 }
 
 test "an offer runs out among the bonds, and then rank by rank" with scenarios {
@@ -144,7 +129,7 @@ test "an offer runs out among the bonds, and then rank by rank" with scenarios {
     Bank,bond,10,,400,,,
     Late,participating,50,,,250,1,600
     """
-  printed = """
+  tables = """
     Offer 300.00: exact price 0.000000, old price 0.000000
     Holder  Holding                                                  Outcome          Payment  Old outcome  Old payment        Old error
     Ann     300 shares                                               sold                0.00  sold                0.00             none
@@ -195,7 +180,7 @@ test "an offer runs out among the bonds, and then rank by rank" with scenarios {
       750.00     0.000000   0.500000    241.67      241.67  Ann (150.00)   Late (225.00)
     1,050.00     0.000000   0.928571    325.00      324.99  Ann (278.57)   Late (203.57)
     """
-  expect_run(deal, "deal.csv 300 650 750 1050", CommandResult { stdout: "{printed}\n" })
+  expect run(deal, "deal.csv 300 650 750 1050") == printed(tables)
 }
 
 test "participating shares are paid beside options" with scenarios {
@@ -205,7 +190,7 @@ test "participating shares are paid beside options" with scenarios {
     Fund,participating,100,,,500,1,
     Staff,options,100,2,,,,
     """
-  printed = """
+  tables = """
     Offer 1,300.00: exact price 2.000000 (800 / 400), old price 2.999160
     Holder  Holding                                       Outcome        Payment  Old outcome  Old payment          Old error
     Ann     300 shares                                    sold            600.00  sold              899.75    299.75 too much
@@ -224,7 +209,7 @@ test "participating shares are paid beside options" with scenarios {
     1,300.00     2.000000   2.999160    400.09      400.08  Ann (299.75)   Fund (400.08)
     2,300.00     4.000000   4.999571    400.04      400.04  Ann (299.87)   Fund (400.04)
     """
-  expect_run(deal, "deal.csv 1300 2300", CommandResult { stdout: "{printed}\n" })
+  expect run(deal, "deal.csv 1300 2300") == printed(tables)
 }
 
 test "capped shares participate, stop and then convert" with scenarios {
@@ -233,7 +218,7 @@ test "capped shares participate, stop and then convert" with scenarios {
     Ann,shares,300,,,,,
     Fund,participating,100,,,500,1,1500
     """
-  printed = """
+  tables = """
     Offer 4,500.00: exact price 10.000000 (4,000 / 400), old price 11.250000
     Holder  Holding                                                     Outcome        Payment  Old outcome  Old payment          Old error
     Ann     300 shares                                                  sold          3,000.00  sold            3,375.00    375.00 too much
@@ -264,7 +249,7 @@ test "capped shares participate, stop and then convert" with scenarios {
     6,000.00    15.000000  15.000000      0.00        0.00  nobody         nobody
     6,400.00    16.000000  16.000000      0.00        0.00  nobody         nobody
     """
-  expect_run(deal, "deal.csv 4500 4500.03 6000 6400", CommandResult { stdout: "{printed}\n" })
+  expect run(deal, "deal.csv 4500 4500.03 6000 6400") == printed(tables)
 }
 
 test "spare cents go by holder when preferred shares are among their rows" with scenarios {
@@ -275,7 +260,7 @@ test "spare cents go by holder when preferred shares are among their rows" with 
     ann,participating,1,,,5,1,100
     Cy,preferred,3,,,0,2,
     """
-  printed = """
+  tables = """
     Offer 16.00: exact price 0.166667 (1 / 6), old price 2.666667
     Holder  Holding                                              Outcome       Payment  Old outcome  Old payment        Old error
     Ann     1 share                                              sold             0.17  sold                2.67    2.50 too much
@@ -288,7 +273,7 @@ test "spare cents go by holder when preferred shares are among their rows" with 
     Offer  Exact price  Old price  Too much  Too little  Most overpaid  Most underpaid
     16.00     0.166667   2.666667      7.51        7.50  Cy (7.50)      Bo (7.50)
     """
-  expect_run(deal, "deal.csv 16", CommandResult { stdout: "{printed}\n" })
+  expect run(deal, "deal.csv 16") == printed(tables)
 }
 
 test "the summary shows what ignoring preferences costs" with scenarios {
@@ -302,7 +287,7 @@ test "the summary shows what ignoring preferences costs" with scenarios {
     Series B,participating,2500000,,,20000000,1,40000000
     Harbor Fund,bond,500000,,6000000,,,
     """
-  printed = """
+  tables = """
              Offer  Exact price  Old price       Too much     Too little  Most overpaid             Most underpaid
      30,000,000.00     0.000000   1.724816  15,687,960.06  15,687,960.06  Founders (10,348,895.85)  Series B (15,687,960.06)
      40,000,000.00     0.000000   2.391589  18,846,258.69  18,846,258.69  Founders (14,349,535.98)  Series B (14,021,026.68)
@@ -311,9 +296,7 @@ test "the summary shows what ignoring preferences costs" with scenarios {
     200,000,000.00    12.324074  12.898383   7,754,041.33   7,754,041.34  Founders (3,445,856.35)   Series B (7,754,041.34)
     300,000,000.00    19.148438  19.148412         355.82         355.82  Staff (355.82)            Founders (152.49)
     """
-  expect_run(deal, "--summary deal.csv 3e7 4e7 6e7 1.5e8 2e8 3e8", CommandResult {
-    stdout: "{printed}\n",
-  })
+  expect run(deal, "--summary deal.csv 3e7 4e7 6e7 1.5e8 2e8 3e8") == printed(tables)
 }
 
 test "a cap below the preference is refused" with scenarios {
@@ -322,11 +305,8 @@ test "a cap below the preference is refused" with scenarios {
     Ann,shares,300,,,,,
     Fund,participating,100,,,500,1,499.99
     """
-  expect_run(
-    deal,
-    "deal.csv 1000",
-    refused("deal.csv: the cap can't be less than the preference, on line 3"),
-  )
+  expect run(deal, "deal.csv 1000")
+    == refused("deal.csv: the cap can't be less than the preference, on line 3")
 }
 
 test "preferred shares with no rank column are refused" with scenarios {
@@ -335,63 +315,43 @@ test "preferred shares with no rank column are refused" with scenarios {
     Ann,shares,300,,,
     Fund,preferred,100,,,500
     """
-  expect_run(
-    deal,
-    "deal.csv 1000",
-    refused("deal.csv: preferred and participating rows need a rank, on line 3"),
-  )
+  expect run(deal, "deal.csv 1000")
+    == refused("deal.csv: preferred and participating rows need a rank, on line 3")
 }
 
 test "a price per share makes an offer, and is shown with no fraction" with scenarios {
-  printed = "{details}\n\n{summary}\n"
-  with_tool(() => {
-    expect run_command("--per-share deal 12.5 0")
-      == CommandResult { stdout: printed.replace(" (50,000 / 4,000)", "") }
-    expect run_command("deal 1.25e1 0 -s --per-share") == CommandResult { stdout: "{summary}\n" }
-  })
+  tables = "{details}\n\n{summary}"
+  expect run(shares_and_options, "--per-share deal.csv 12.5 0")
+    == printed(tables.replace(" (50,000 / 4,000)", ""))
+  expect run(shares_and_options, "deal.csv 1.25e1 0 -s --per-share") == printed(summary)
 }
 
 test "a bad price is refused before anything is printed" with scenarios {
-  with_tool(() => {
-    expect run_command("--per-share deal 1 -0.000001")
-      == refused("PRICE: can't be negative (see --help)")
-    for price in ["1.0000001", "1,000", "x", "--summary"] {
-      expect run_command("--per-share deal 1 -- {price}")
-        == refused("PRICE has to be a number with at most 6 decimal places (see --help)")
-    }
+  expect run(one_share, "--per-share deal.csv 1 -0.000001")
+    == refused("PRICE: can't be negative (see --help)")
+  for price in ["1.0000001", "1,000", "x", "--summary"] {
+    expect run(one_share, "--per-share deal.csv 1 -- {price}")
+      == refused("PRICE has to be a number with at most 6 decimal places (see --help)")
+  }
 
-    expect run_command("--per-share deal 1 -- 9223372036854.775808")
-      == refused("PRICE: too large (see --help)")
-    expect run_command("--per-share deal")
-      == refused("too few arguments for CAP_TABLE OFFER...: expected at least 2 (see --help)")
-  })
+  expect run(one_share, "--per-share deal.csv 1 -- 9223372036854.775808")
+    == refused("PRICE: too large (see --help)")
+  expect run(one_share, "--per-share deal.csv")
+    == refused("too few arguments for CAP_TABLE OFFER...: expected at least 2 (see --help)")
 }
 
 test "an offer may still be larger than any price" with scenarios {
-  with_tool(() => {
-    expect run_command("hostile 92233720368547758.07").stdout
-      .starts_with("Offer 92,233,720,368,547,758.07: ")
-  })
+  expect run(one_share, "deal.csv 92233720368547758.07").stdout
+    .starts_with("Offer 92,233,720,368,547,758.07: ")
 }
 
 test "the help describes --per-share" with scenarios {
-  with_tool(() => {
-    help = run_command("--help").stdout.lines().map(line => copy line)
-    expect help.any(line => line.contains("--per-share") and line.contains("a price per share"))
-  })
+  help = run(one_share, "--help").stdout.lines().map(line => copy line)
+  expect help.any(line => line.contains("--per-share") and line.contains("a price per share"))
 }
 
 test "a price per share gives the whole deal's cost" with scenarios {
-  deal = """
-    holder,kind,shares,exercise_price,face_value
-    Founders,shares,6000000,,
-    Investors,shares,4000000,,
-    Founders,options,500000,2.50,
-    Early staff,options,1500000,4.00,
-    Later staff,options,2000000,12.00,
-    Harbor Fund,bond,2000000,,30000000
-    """
-  printed = """
+  tables = """
     Offer 201,750,000.00: exact price 14.500000, old price 14.481488
     Holder       Holding                                    Outcome           Payment  Old outcome     Old payment              Old error
     Founders     6,000,000 shares                           sold        87,000,000.00  sold          86,888,926.59  111,073.41 too little
@@ -406,7 +366,7 @@ test "a price per share gives the whole deal's cost" with scenarios {
              Offer  Exact price  Old price    Too much  Too little  Most overpaid             Most underpaid
     201,750,000.00    14.500000  14.481488  184,011.61  184,011.62  Later staff (162,019.08)  Founders (109,962.68)
     """
-  expect_run(deal, "--per-share deal.csv 14.50", CommandResult { stdout: "{printed}\n" })
+  expect run(example_deal, "--per-share deal.csv 14.50") == printed(tables)
 }
 
 test "prices come in the order given, and at a threshold nothing changes yet" with scenarios {
@@ -416,7 +376,7 @@ test "prices come in the order given, and at a threshold nothing changes yet" wi
     Staff,options,100,2,
     Bank,bond,100,,500
     """
-  printed = """
+  tables = """
     Offer 2,305.00: exact price 5.010000, old price 5.008306
     Holder  Holding                       Outcome     Payment  Old outcome  Old payment        Old error
     Ann     300 shares                    sold       1,503.00  sold            1,502.49  0.51 too little
@@ -451,7 +411,7 @@ test "prices come in the order given, and at a threshold nothing changes yet" wi
     1,100.00     2.000000   2.000000      0.00        0.00  nobody         nobody
     2,300.00     5.000000   4.998539      0.58        0.59  Staff (0.58)   Ann (0.44)
     """
-  expect_run(deal, "--per-share deal.csv 5.01 0 2 5", CommandResult { stdout: "{printed}\n" })
+  expect run(deal, "--per-share deal.csv 5.01 0 2 5") == printed(tables)
 }
 
 test "each price has its usual outcomes for preferred shares, even at 0" with scenarios {
@@ -461,7 +421,7 @@ test "each price has its usual outcomes for preferred shares, even at 0" with sc
     Seed,preferred,100,,,500,2,
     Fund,participating,100,,,400,1,1000
     """
-  printed = """
+  tables = """
     Offer 900.00: exact price 0.000000, old price 1.800000
     Holder  Holding                                                     Outcome       Payment  Old outcome  Old payment          Old error
     Ann     300 shares                                                  sold             0.00  sold              540.00    540.00 too much
@@ -496,7 +456,7 @@ test "each price has its usual outcomes for preferred shares, even at 0" with sc
     4,200.00     8.000000   8.400000    160.00      160.00  Ann (120.00)   Fund (160.00)
     5,250.00    10.500000  10.500000      0.00        0.00  nobody         nobody
     """
-  expect_run(deal, "--per-share deal.csv 0 6 8 10.5", CommandResult { stdout: "{printed}\n" })
+  expect run(deal, "--per-share deal.csv 0 6 8 10.5") == printed(tables)
 }
 
 test "a price may have fractions of a cent" with scenarios {
@@ -507,7 +467,7 @@ test "a price may have fractions of a cent" with scenarios {
     Staff,options,10,1.2345,
     Ann,options,2,1,
     """
-  printed = """
+  tables = """
     Offer 11.58: exact price 1.234500, old price 1.221374
     Holder  Holding               Outcome    Payment  Old outcome  Old payment        Old error
     Ann     7 shares              sold          8.64  sold                8.55  0.09 too little
@@ -520,7 +480,7 @@ test "a price may have fractions of a cent" with scenarios {
     Offer  Exact price  Old price  Too much  Too little  Most overpaid  Most underpaid
     11.58     1.234500   1.221374      0.11        0.11  Staff (0.11)   Ann (0.08)
     """
-  expect_run(deal, "--per-share deal.csv 1.2345", CommandResult { stdout: "{printed}\n" })
+  expect run(deal, "--per-share deal.csv 1.2345") == printed(tables)
 }
 
 test "an offer is rounded to the nearest cent, and the price stays as it was given" with scenarios {
@@ -528,7 +488,7 @@ test "an offer is rounded to the nearest cent, and the price stays as it was giv
     holder,kind,shares,exercise_price,face_value
     Ann,shares,5,,
     """
-  printed = """
+  tables = """
     Offer 5.01: exact price 1.001000, old price 1.002000
     Holder  Holding   Outcome  Payment  Old outcome  Old payment  Old error
     Ann     5 shares  sold        5.01  sold                5.01       none
@@ -543,76 +503,30 @@ test "an offer is rounded to the nearest cent, and the price stays as it was giv
      5.01     1.001000   1.002000      0.00        0.00  nobody         nobody
      5.00     1.000999   1.000000      0.00        0.00  nobody         nobody
     """
-  expect_run(deal, "--per-share deal.csv 1.001 1.000999", CommandResult { stdout: "{printed}\n" })
+  expect run(deal, "--per-share deal.csv 1.001 1.000999") == printed(tables)
 }
 
 test "the summary has a line for each price" with scenarios {
-  deal = """
-    holder,kind,shares,exercise_price,face_value,preference,rank,cap
-    Founders,shares,6000000,,,,,
-    Staff,options,1500000,1.25,,,,
-    Seed Fund,preferred,2000000,,,2000000,2,
-    Series A,preferred,1000000,,,12000000,2,
-    Series B,participating,2500000,,,20000000,1,40000000
-    """
-  printed = """
+  tables = """
              Offer  Exact price  Old price       Too much     Too little  Most overpaid             Most underpaid
      45,125,000.00     1.250000   3.615364  22,471,225.21  22,471,225.22  Founders (14,192,185.33)  Series B (14,086,589.44)
     126,125,000.00     8.000000   9.846151  17,538,473.11  17,538,473.11  Founders (11,076,903.23)  Series B (15,384,623.65)
     164,125,000.00    12.000000  12.769229   8,076,928.08   8,076,928.09  Founders (4,615,372.59)   Series B (8,076,928.09)
     209,375,000.00    16.250000  16.249999          14.42          14.42  Staff (14.42)             Founders (7.52)
     """
-  expect_run(deal, "--per-share --summary deal.csv 1.25 8 12 16.25", CommandResult {
-    stdout: "{printed}\n",
-  })
+  expect run(example_preferred, "--per-share --summary deal.csv 1.25 8 12 16.25") == printed(tables)
 }
 
 test "no table is printed if any price makes too large an offer" with scenarios {
-  deal = """
-    holder,kind,shares,exercise_price,face_value
-    Founders,shares,6000000,,
-    Investors,shares,4000000,,
-    Founders,options,500000,2.50,
-    Early staff,options,1500000,4.00,
-    Later staff,options,2000000,12.00,
-    Harbor Fund,bond,2000000,,30000000
-    """
-  expect_run(
-    deal,
-    "--per-share deal.csv 14.50 1000000000000",
-    refused("at a price of 1,000,000,000,000, the offer would be too large"),
-  )
+  expect run(example_deal, "--per-share deal.csv 14.50 1000000000000")
+    == refused("at a price of 1,000,000,000,000, the offer would be too large")
   expect ThreePasses.allocate.calls.is_empty()
 }
 
-test "a price with seven decimal places is refused" with scenarios {
-  deal = """
-    holder,kind,shares,exercise_price,face_value
-    Ann,shares,300,,
-    Staff,options,100,2,
-    Bank,bond,100,,500
-    """
-  expect_run(
-    deal,
-    "--per-share deal.csv 2.0000001",
-    refused("PRICE has to be a number with at most 6 decimal places (see --help)"),
-  )
-}
-
 test "a cap under another heading is refused, and not lost" with scenarios {
-  deal = """
-    holder,kind,shares,exercise_price,face_value,preference,rank,Cap ($)
-    Founders,shares,6000000,,,,,
-    Staff,options,1500000,1.25,,,,
-    Seed Fund,preferred,2000000,,,2000000,2,
-    Series A,preferred,1000000,,,12000000,2,
-    Series B,participating,2500000,,,20000000,1,40000000
-    """
-  expect_run(
-    deal,
-    "deal.csv 1.5e8",
-    refused("deal.csv: participating rows need a cap column, even an empty one, on line 6"),
-  )
+  deal = example_preferred.replace("rank,cap", "rank,Cap ($)")
+  expect run(deal, "deal.csv 1.5e8")
+    == refused("deal.csv: participating rows need a cap column, even an empty one, on line 6")
 }
 
 test "participating shares need a cap column even if none has a cap" with scenarios {
@@ -622,20 +536,17 @@ test "participating shares need a cap column even if none has a cap" with scenar
     Fund,participating,100,,,500,1
     Staff,options,100,2,,,
     """
-  expect_run(
-    deal,
-    "deal.csv 1300 2300",
-    refused("deal.csv: participating rows need a cap column, even an empty one, on line 3"),
-  )
+  expect run(deal, "deal.csv 1300 2300")
+    == refused("deal.csv: participating rows need a cap column, even an empty one, on line 3")
 }
 
 test "ditto marks are refused, and don't hide a row" with scenarios {
   message = "deal.csv: a quote isn't closed, or its cell has a line break"
   in_notes = "{header.trim()},note\nA,shares,100,,,\"\nB,shares,100,,,\"\nC,shares,100,,,\n"
-  expect_run(in_notes, "deal.csv 900", refused("{message}, on line 2"))
+  expect run(in_notes, "deal.csv 900") == refused("{message}, on line 2")
 
   as_holders = "{header}A,shares,100,,\n\",options,50,1,\n\",shares,20,,\n".replace("\n", "\r\n")
-  expect_run(as_holders, "--summary deal.csv 1000", refused("{message}, on line 3"))
+  expect run(as_holders, "--summary deal.csv 1000") == refused("{message}, on line 3")
 }
 
 test "a cell with no heading is refused, and not dropped" with scenarios {
@@ -644,11 +555,8 @@ test "a cell with no heading is refused, and not dropped" with scenarios {
     A,shares,100,,,
     B,bond,10,,30,000
     """
-  expect_run(
-    deal,
-    "deal.csv 50000",
-    refused("deal.csv: a cell is filled in under a blank heading, on line 3"),
-  )
+  expect run(deal, "deal.csv 50000")
+    == refused("deal.csv: a cell is filled in under a blank heading, on line 3")
 }
 
 test "a total row is refused, and not paid" with scenarios {
@@ -658,11 +566,8 @@ test "a total row is refused, and not paid" with scenarios {
     B,shares,100,,
     TOTAL,shares,200,,
     """
-  expect_run(
-    deal,
-    each("deal.csv 1000", "--per-share deal.csv 5"),
-    refused("deal.csv: a row called Total isn't a holding, so leave it out, on line 4"),
-  )
+  expect run(deal, each("deal.csv 1000", "--per-share deal.csv 5"))
+    == refused("deal.csv: a row called Total isn't a holding, so leave it out, on line 4")
 }
 
 test "quotes, spare columns and a name that starts with Total are still read" with scenarios {
@@ -672,7 +577,7 @@ test "quotes, spare columns and a name that starts with Total are still read" wi
     Total Capital,participating,100,,,500,1,,no cap,\x20
     Staff,options,100,2,,,,,,
     """
-  printed = """
+  tables = """
     Offer 1,300.00: exact price 2.000000 (800 / 400), old price 2.999160
     Holder         Holding                                       Outcome        Payment  Old outcome  Old payment          Old error
     Lee, Ann       300 shares                                    sold            600.00  sold              899.75    299.75 too much
@@ -691,18 +596,15 @@ test "quotes, spare columns and a name that starts with Total are still read" wi
     1,300.00     2.000000   2.999160    400.09      400.08  Lee, Ann (299.75)  Total Capital (400.08)
     2,300.00     4.000000   4.999571    400.04      400.04  Lee, Ann (299.87)  Total Capital (400.04)
     """
-  expect_run(deal, "deal.csv 1300 2300", CommandResult { stdout: "{printed}\n" })
+  expect run(deal, "deal.csv 1300 2300") == printed(tables)
 }
 
 test "a number that's too large is refused for that reason" with scenarios {
   deal = "{header}Ann,shares,300,,\n"
-  expect_run(deal, "deal.csv 1000 1e17", refused("OFFER: too large (see --help)"))
-  expect_run(deal, "--per-share deal.csv 1e13", refused("PRICE: too large (see --help)"))
-  expect_run(
-    "{deal}Bo,bond,1,,100000000000000000\n",
-    "deal.csv 1000",
-    refused("deal.csv: face_value: too large, on line 3"),
-  )
+  expect run(deal, "deal.csv 1000 1e17") == refused("OFFER: too large (see --help)")
+  expect run(deal, "--per-share deal.csv 1e13") == refused("PRICE: too large (see --help)")
+  expect run("{deal}Bo,bond,1,,100000000000000000\n", "deal.csv 1000")
+    == refused("deal.csv: face_value: too large, on line 3")
 }
 
 // Every limit is 2^63 - 1 of the smallest unit. Numbers that pass get as far as the missing table.
@@ -711,23 +613,22 @@ test "an offer or a price is too large just when it's above its limit" (gap: u32
   limit: i128 = 9_223_372_036_854_775_807
   within = limit - gap
   above = limit + 1 + gap
-  with_tool(() => {
-    for number in [decimal.text(within, places), "{within}e-{places}"] {
-      expect run_command("{option} missing {number}") == refused("missing: no such file or folder")
-    }
+  for number in [decimal.text(within, places), "{within}e-{places}"] {
+    expect run(one_share, "{option} missing {number}") == refused("missing: no such file or folder")
+  }
 
-    for number in [
-      decimal.text(above, places),
-      "{above}e-{places}",
-      "{decimal.text(limit, places)}1",
-      "1E+{above}",
-    ] {
-      expect run_command("{option} missing 1 {number}") == refused("{name}: too large (see --help)")
-    }
+  for number in [
+    decimal.text(above, places),
+    "{above}e-{places}",
+    "{decimal.text(limit, places)}1",
+    "1E+{above}",
+  ] {
+    expect run(one_share, "{option} missing 1 {number}")
+      == refused("{name}: too large (see --help)")
+  }
 
-    for number in ["-{above}", "1e-{above}", "{above}x"] {
-      expect run_command("{option} missing -- {number}")
-        == refused("{name} has to be a number with at most {places} decimal places (see --help)")
-    }
-  })
+  for number in ["-{above}", "1e-{above}", "{above}x"] {
+    expect run(one_share, "{option} missing -- {number}")
+      == refused("{name} has to be a number with at most {places} decimal places (see --help)")
+  }
 }
