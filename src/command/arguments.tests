@@ -1,7 +1,7 @@
-// Which command lines are refused.
+// Which command lines are accepted, and which are refused.
 import decimal
 import server/scenarios
-import ../main { one_share, refused, run }
+import ../main { one_share, printed, refused, run }
 
 test "the help describes --per-share" with scenarios {
   help = run(one_share, "--help").stdout.lines().map(line => copy line)
@@ -31,9 +31,15 @@ test "a bad price is refused before anything is printed" with scenarios {
 
 // ## Limits
 
-test "an offer may still be larger than any price" with scenarios {
+test "the largest offer is accepted, though it's larger than any price" with scenarios {
+  tables = """
+                        Offer                    Exact price                      Old price  Too much  Too little  Most overpaid  Most underpaid
+    92,233,720,368,547,758.07  92,233,720,368,547,758.070000  92,233,720,368,547,760.000000      1.93        0.00  Ann (1.93)     nobody
+    """
   expect run(one_share, "deal.csv 92233720368547758.07").stdout
     .starts_with("Offer 92,233,720,368,547,758.07: ")
+
+  expect run(one_share, "--summary deal.csv 92233720368547758.07") == printed(tables)
 }
 
 test "an offer or a price that's too large is refused for that reason" with scenarios {

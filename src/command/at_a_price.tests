@@ -179,3 +179,32 @@ test "no table is printed if any price makes too large an offer" with scenarios 
     == refused("at a price of 1,000,000,000,000, the offer would be too large")
   expect ThreePasses.allocate.calls.is_empty()
 }
+
+test "holders give up their nearest cent so that the payments add up to the offer" with scenarios {
+  deal = """
+    holder,kind,shares,exercise_price,face_value
+    Ann,shares,1,,
+    Bo,shares,1,,
+    Cy,shares,1,,
+    """
+  tables = """
+    Offer 3.01: exact price 1.004000, old price 1.003333
+    Holder  Holding  Outcome  Payment  Old outcome  Old payment        Old error
+    Ann     1 share  sold        1.01  sold                1.00  0.01 too little
+    Bo      1 share  sold        1.00  sold                1.00             none
+    Cy      1 share  sold        1.00  sold                1.00             none
+    Total                        3.01                      3.00  0.01 too little
+
+    Offer 3.02: exact price 1.005000, old price 1.006667
+    Holder  Holding  Outcome  Payment  Old outcome  Old payment      Old error
+    Ann     1 share  sold        1.01  sold                1.01           none
+    Bo      1 share  sold        1.01  sold                1.01           none
+    Cy      1 share  sold        1.00  sold                1.01  0.01 too much
+    Total                        3.02                      3.03  0.01 too much
+
+    Offer  Exact price  Old price  Too much  Too little  Most overpaid  Most underpaid
+     3.01     1.004000   1.003333      0.00        0.01  nobody         Ann (0.01)
+     3.02     1.005000   1.006667      0.01        0.00  Cy (0.01)      nobody
+    """
+  expect run(deal, "--per-share deal.csv 1.004 1.005") == printed(tables)
+}

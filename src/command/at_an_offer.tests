@@ -131,6 +131,35 @@ test "the summary shows what ignoring preferences costs" with scenarios {
 
 // ## Offers that run out
 
+test "bonds share an offer that doesn't cover them" with scenarios {
+  deal = """
+    holder,kind,shares,exercise_price,face_value
+    Ann,shares,100,,
+    Bank,bond,10,,100
+    Fund,bond,90,,200
+    """
+  tables = """
+    Offer 0.00: exact price 0.000000, old price 0.000000
+    Holder  Holding                      Outcome      Payment  Old outcome  Old payment        Old error
+    Ann     100 shares                   sold            0.00  sold                0.00             none
+    Bank    bond of 100.00 or 10 shares  part repaid     0.00  repaid            100.00  100.00 too much
+    Fund    bond of 200.00 or 90 shares  part repaid     0.00  repaid            200.00  200.00 too much
+    Total                                                0.00                    300.00  300.00 too much
+
+    Offer 100.00: exact price 0.000000, old price 0.000000
+    Holder  Holding                      Outcome      Payment  Old outcome  Old payment        Old error
+    Ann     100 shares                   sold            0.00  sold                0.00             none
+    Bank    bond of 100.00 or 10 shares  part repaid    33.33  repaid            100.00   66.67 too much
+    Fund    bond of 200.00 or 90 shares  part repaid    66.67  repaid            200.00  133.33 too much
+    Total                                              100.00                    300.00  200.00 too much
+
+     Offer  Exact price  Old price  Too much  Too little  Most overpaid  Most underpaid
+      0.00     0.000000   0.000000    300.00        0.00  Fund (200.00)  nobody
+    100.00     0.000000   0.000000    200.00        0.00  Fund (133.33)  nobody
+    """
+  expect run(deal, "deal.csv 0 100") == printed(tables)
+}
+
 test "an offer runs out among the bonds, and then rank by rank" with scenarios {
   deal = """
     holder,kind,shares,exercise_price,face_value,preference,rank,cap
@@ -220,4 +249,33 @@ test "spare cents go by holder when preferred shares are among their rows" with 
     16.00     0.166667   2.666667      7.51        7.50  Cy (7.50)      Bo (7.50)
     """
   expect run(deal, "deal.csv 16") == printed(tables)
+}
+
+test "an offer that's a cent higher can pay a holder a cent less" with scenarios {
+  deal = """
+    holder,kind,shares,exercise_price,face_value
+    Ann,shares,6,,
+    Bo,shares,6,,
+    Cy,shares,2,,
+    """
+  tables = """
+    Offer 14.10: exact price 1.007143 (14.1 / 14), old price 1.007143
+    Holder  Holding   Outcome  Payment  Old outcome  Old payment        Old error
+    Ann     6 shares  sold        6.04  sold                6.04             none
+    Bo      6 shares  sold        6.04  sold                6.04             none
+    Cy      2 shares  sold        2.02  sold                2.01  0.01 too little
+    Total                        14.10                     14.09  0.01 too little
+
+    Offer 14.11: exact price 1.007857 (14.11 / 14), old price 1.007857
+    Holder  Holding   Outcome  Payment  Old outcome  Old payment      Old error
+    Ann     6 shares  sold        6.05  sold                6.05           none
+    Bo      6 shares  sold        6.05  sold                6.05           none
+    Cy      2 shares  sold        2.01  sold                2.02  0.01 too much
+    Total                        14.11                     14.12  0.01 too much
+
+    Offer  Exact price  Old price  Too much  Too little  Most overpaid  Most underpaid
+    14.10     1.007143   1.007143      0.00        0.01  nobody         Cy (0.01)
+    14.11     1.007857   1.007857      0.01        0.00  Cy (0.01)      nobody
+    """
+  expect run(deal, "deal.csv 14.10 14.11") == printed(tables)
 }

@@ -1,11 +1,12 @@
-// Which cap tables the command refuses, and how it says so. cap_table.tests and sheet.tests have
-// the details of each rule.
+// Which cap tables the command reads, and how it refuses the others. cap_table.tests and
+// sheet.tests have the details of each rule.
 import server/scenarios
 import ../main { example_preferred, header, one_share, printed, refused, run }
 
 test "a bad cap table is refused with the reason" with scenarios {
   expect run(one_share, "missing 1") == refused("missing: no such file or folder")
-  expect run("{header}Bo,options,3000,10,\n", "deal.csv 1")
+  no_shares = each("Bo,options,3000,10,\n", "Staff,options,100,2,\nBank,bond,100,,500\n")
+  expect run(header + no_shares, "deal.csv 1000")
     == refused("deal.csv: no row has the kind shares, so there's no share to price")
   expect run("{header}Ann,shares,1000,,\nBo,options,3000,,\n", "deal.csv 1")
     == refused("deal.csv: options need an exercise_price, and take no face_value, on line 3")
@@ -64,6 +65,32 @@ test "participating shares need a cap column even if none has a cap" with scenar
 test "a cell that's too large is refused for that reason" with scenarios {
   expect run("{one_share}Bo,bond,1,,100000000000000000\n", "deal.csv 1000")
     == refused("deal.csv: face_value: too large, on line 3")
+  expect run("{header}Ann,shares,300,,\nStaff,options,100,9223372036854.775808,\n", "deal.csv 1000")
+    == refused("deal.csv: exercise_price: too large, on line 3")
+}
+
+test "a repeated row, a total called Sum and 250.000 are taken as written" with scenarios {
+  deal = """
+    holder,kind,shares,exercise_price,face_value
+    Ann,shares,100,,
+    Ann,shares,100,,
+    Sum,shares,200,,
+    Bank,bond,1,,250.000
+    """
+  tables = """
+    Offer 1,050.00: exact price 2.000000 (800 / 400), old price 2.000000
+    Holder  Holding                    Outcome   Payment  Old outcome  Old payment  Old error
+    Ann     100 shares                 sold       200.00  sold              200.00       none
+    Ann     100 shares                 sold       200.00  sold              200.00       none
+    Ann     in all                                400.00                    400.00       none
+    Sum     200 shares                 sold       400.00  sold              400.00       none
+    Bank    bond of 250.00 or 1 share  repaid     250.00  repaid            250.00       none
+    Total                                       1,050.00                  1,050.00       none
+
+       Offer  Exact price  Old price  Too much  Too little  Most overpaid  Most underpaid
+    1,050.00     2.000000   2.000000      0.00        0.00  nobody         nobody
+    """
+  expect run(deal, "deal.csv 1050") == printed(tables)
 }
 
 // ## Layout
@@ -114,4 +141,22 @@ test "quotes, spare columns and a name that starts with Total are still read" wi
     2,300.00     4.000000   4.999571    400.04      400.04  Lee, Ann (299.87)  Total Capital (400.04)
     """
   expect run(deal, "deal.csv 1300 2300") == printed(tables)
+}
+
+test "a spreadsheet's export is read, with its columns in any order" with scenarios {
+  deal = """
+    \u{feff},,,
+    Kind, Holder ,Face_Value,SHARES,Exercise_Price
+    shares,Zed,,500,
+    shares,Ann,,500,
+
+    options,Yan,,1500,10
+    options, Bo ,,1500,10
+
+    """.replace("\n", "\r\n")
+  tables = """
+        Offer  Exact price  Old price  Too much  Too little  Most overpaid   Most underpaid
+    20,000.00    12.500000   8.000000  4,500.00    4,500.00  Yan (2,250.00)  Zed (2,250.00)
+    """
+  expect run(deal, "-s deal.csv 2e4") == printed(tables)
 }
