@@ -7,6 +7,7 @@ import random
 import re
 import subprocess
 import sys
+import unittest
 from collections import namedtuple
 from decimal import Decimal
 from fractions import Fraction
@@ -18,6 +19,13 @@ sys.path.insert(0, str(Path(__file__).resolve().parent.parent / "analysts"))
 import three_passes
 
 Row = namedtuple("Row", "holder kind shares exercise_price face_value preference rank cap", defaults=[""] * 5)
+
+MOST = 2**63 - 1
+LARGEST_AMOUNT = "92233720368547758.07"
+HIGHEST_PRICE = "9223372036854.775807"
+
+
+# The solution, in exact fractions. It shares nothing with the program.
 
 
 @functools.cache
@@ -116,6 +124,42 @@ def in_nearest_cents(amounts, total):
     return cents
 
 
+class Offer:
+    """A number on the command line that's the total for all holders."""
+
+    options = []
+    round_totals = staticmethod(in_cents)
+
+    def __init__(self, text):
+        self.text = text
+
+    def solve(self, rows):
+        """Returns the offer, the exact price, and each row's outcome and what it's due."""
+        return number(self.text), *exact(rows, number(self.text))
+
+    def fraction(self, rows, price):
+        """Returns the money and the shares that are shown after the price, if any are."""
+        shares = sum(terms(row, price)[1] for row in rows)
+        return [price * shares, shares] if price else []
+
+
+class Price:
+    """A number on the command line that's a price per share."""
+
+    options = ["--per-share"]
+    round_totals = staticmethod(in_nearest_cents)
+
+    def __init__(self, text):
+        self.text = text
+
+    def solve(self, rows):
+        offer, dues = at_price(rows, number(self.text))
+        return offer, number(self.text), dues
+
+    def fraction(self, rows, price):
+        return []
+
+
 def old_answer(rows, offer):
     """Returns the old price, and each row's old outcome and payment in cents."""
     holdings = [
@@ -126,6 +170,9 @@ def old_answer(rows, offer):
     ]
     price, payments = three_passes.allocate(float(offer), holdings)
     return price, [(outcome, int(Fraction(repr(paid)) * 100)) for outcome, paid in payments]
+
+
+# What the program should print, and the checks that it does.
 
 
 def fixed(units, places):
@@ -162,20 +209,16 @@ def furthest_off(errors):
     return f"{name} ({money(error)})" if error > 0 else "nobody"
 
 
-def expected(rows, bid, is_price):
+def expected(rows, bid):
     """Returns the exact price, and the cells of a bid's table and of its row in the summary."""
-    if is_price:
-        price, (offer, dues) = bid, at_price(rows, bid)
-    else:
-        offer, (price, dues) = bid, exact(rows, bid)
+    offer, price, dues = bid.solve(rows)
     old_price, old = old_answer(rows, offer)
 
     by_holder = {}
     for i, row in enumerate(rows):
         by_holder.setdefault(row.holder.lower(), []).append(i)
 
-    round_totals = in_nearest_cents if is_price else in_cents
-    totals = round_totals([sum(dues[i][1] for i in own) for own in by_holder.values()], int(offer * 100))
+    totals = bid.round_totals([sum(dues[i][1] for i in own) for own in by_holder.values()], int(offer * 100))
 
     table, excesses = [], []
     for own, total in zip(by_holder.values(), totals):
@@ -208,73 +251,87 @@ def expect_cells(line, cells):
     assert re.split(r"  +", line.strip()) == cells, f"printed {line!r}, and expected {cells}"
 
 
-def check_bid(rows, bid, is_price, section, summary_line):
-    price, table, summary = expected(rows, bid, is_price)
+def check_bid(rows, bid, section, summary_line):
+    price, table, summary = expected(rows, bid)
     heading, _, *lines = section.split("\n")
     shown = re.fullmatch(r"Offer (\S+): exact price (\S+)(?: \((\S+) / (\S+)\))?, old price (\S+)", heading)
     assert [shown[1], shown[2], shown[5]] == summary[:3], f"printed {heading!r}, and expected {summary[:3]}"
-    if is_price:
-        assert price == number(shown[2]) and not shown[3], heading
-    else:
-        assert price == (number(shown[3]) / number(shown[4]) if shown[3] else 0), heading
-    assert not shown[4] or number(shown[4]) == sum(terms(row, price)[1] for row in rows), heading
+    assert [number(part) for part in shown.group(3, 4) if part] == bid.fraction(rows, price), heading
 
     for line, cells in zip(lines, table, strict=True):
         expect_cells(line, cells)
     expect_cells(summary_line, summary)
 
 
-def check(rows, bids, is_price=False):
+def run(rows, bids):
+    """The bids are all offers or all prices."""
     width = 8 if any(row.preference for row in rows) else 5
     Path("deal.csv").write_text("\n".join(",".join(map(str, row[:width])) for row in [Row._fields, *rows]))
-    options = ["--per-share"] if is_price else []
-    printed = subprocess.check_output([os.environ["PROGRAM"], *options, "deal.csv", *bids], text=True)
-    *sections, summary = printed.split("\n\n")
+    command = [os.environ["PROGRAM"], *bids[0].options, "deal.csv", *(bid.text for bid in bids)]
+    return subprocess.run(command, capture_output=True, text=True)
+
+
+def check(rows, bids):
+    printed = run(rows, bids)
+    assert printed.returncode == 0, printed.stderr
+    *sections, summary = printed.stdout.split("\n\n")
     for bid, section, summary_line in zip(bids, sections, summary.splitlines()[1:], strict=True):
-        check_bid(rows, number(bid), is_price, section, summary_line)
+        check_bid(rows, bid, section, summary_line)
+
+
+def check_offers(rows, offers):
+    check(rows, [Offer(offer) for offer in offers])
 
 
 def check_prices(rows, prices):
     """Checks the tables of the prices whose offers fit, and that the lowest of the others stops them all."""
-    fits = {price: at_price(rows, number(price))[0] * 100 < 2**63 for price in prices}
-    accepted = [price for price in prices if fits[price]]
-    check(rows, accepted, is_price=True)
+    fits = {price: at_price(rows, number(price))[0] * 100 <= MOST for price in prices}
+    accepted = [Price(price) for price in prices if fits[price]]
+    check(rows, accepted)
 
     if too_high := [price for price in prices if not fits[price]]:
-        command = [os.environ["PROGRAM"], "--per-share", "deal.csv", *accepted, min(too_high, key=number)]
-        run = subprocess.run(command, capture_output=True, text=True)
-        assert (run.returncode, run.stdout) == (2, "") and "too large" in run.stderr, run
+        refused = run(rows, [*accepted, Price(min(too_high, key=number))])
+        assert (refused.returncode, refused.stdout) == (2, "") and "too large" in refused.stderr, refused
+
+
+# The deals, offers and prices to try.
 
 
 def decimal_below(limit, places):
     return f"{Decimal(random.randrange(limit)).scaleb(-places):f}"
 
 
-def random_holder(count):
-    return f"{random.choice(['Holder', 'HOLDER', 'holder'])} {random.randrange(count)}"
+def of_every_size(places):
+    return [decimal_below(2**bits, places) for bits in range(1, 64, 2)]
 
 
-def random_deal(size, limit):
-    """With as many names to choose from as rows, some holders get one row and some get several."""
-    rows = [Row(random_holder(size), "shares", random.randrange(1, limit))]
-    for kind in random.choices(["shares", "options", "bond"], [1, 4, 2], k=size - 1):
-        exercise_price = decimal_below(limit, random.choice([2, 6])) if kind == "options" else ""
-        face_value = decimal_below(limit, 2) if kind == "bond" else ""
-        rows.append(Row(random_holder(size), kind, random.randrange(1, limit), exercise_price, face_value))
-    random.shuffle(rows)
-    return rows
+def random_row(kind, names, limit, ranks):
+    holder = f"{random.choice(['Holder', 'HOLDER', 'holder'])} {random.randrange(names)}"
+    row = Row(holder, kind, random.randrange(1, limit))
+    if kind == "shares":
+        return row
+    if kind == "options":
+        return row._replace(exercise_price=decimal_below(limit, random.choice([2, 6])))
+    if kind == "bond":
+        return row._replace(face_value=decimal_below(limit, 2))
+
+    row = row._replace(preference=decimal_below(limit, 2), rank=random.choice(ranks))
+    if kind == "participating" and random.random() < 0.7:
+        return row._replace(cap=f"{Decimal(row.preference) + Decimal(decimal_below(limit, 2)):f}")
+    return row
 
 
-def with_preferred_rows(deal, size, limit, ranks):
-    rows = list(deal)
-    for kind in random.choices(["preferred", "participating"], [1, 2], k=size):
-        preference = decimal_below(limit, 2)
-        has_cap = kind == "participating" and random.random() < 0.7
-        cap = f"{Decimal(preference) + Decimal(decimal_below(limit, 2)):f}" if has_cap else ""
-        shares = random.randrange(1, limit)
-        rows.append(Row(random_holder(size), kind, shares, "", "", preference, random.choice(ranks), cap))
-    random.shuffle(rows)
-    return rows
+def random_deal(limit, plain, preferred=0, ranks=()):
+    """Has `plain` rows of shares, options and bonds, and `preferred` rows of the other two kinds."""
+    kinds = [
+        "shares",
+        *random.choices(["shares", "options", "bond"], [1, 4, 2], k=plain - 1),
+        *random.choices(["preferred", "participating"], [1, 2], k=preferred),
+    ]
+    random.shuffle(kinds)
+
+    # With about as many names to choose from as rows, some holders get one row and some get several.
+    return [random_row(kind, max(plain, preferred), limit, ranks) for kind in kinds]
 
 
 def thresholds(rows):
@@ -288,7 +345,7 @@ def thresholds(rows):
 
 def prices_at_thresholds(rows):
     micros = {math.floor(price * 10**6) + step for price in thresholds(rows) for step in [-1, 0, 1]}
-    return [fixed(units, 6).replace(",", "") for units in sorted(micros) if 0 <= units < 2**63]
+    return [fixed(units, 6).replace(",", "") for units in sorted(micros) if 0 <= units <= MOST]
 
 
 def offers_at_thresholds(rows):
@@ -297,66 +354,95 @@ def offers_at_thresholds(rows):
     totals = [sum(shares * price + cash for _, shares, cash in (terms(row, price) for row in rows)) for price in prices]
     totals += [sum(owed(other) for other in rows if rank(other) <= rank(row)) for row in rows]
     offers = {math.floor(total * 100) + step for total in totals for step in [-1, 0, 1, 2]}
-    return [money(cents).replace(",", "") for cents in sorted(offers) if 0 <= cents < 2**63]
+    return [money(cents).replace(",", "") for cents in sorted(offers) if 0 <= cents <= MOST]
 
 
-random.seed(1)
+ONE_SHARE = Row("Ann", "shares", 1)
+LARGEST_OPTIONS = Row("Bo", "options", MOST, HIGHEST_PRICE)
+LARGEST_BOND = Row("Fund", "bond", MOST, face_value=LARGEST_AMOUNT)
+LARGEST_CAPPED = Row("Fund", "participating", MOST, preference=LARGEST_AMOUNT, rank=MOST, cap=LARGEST_AMOUNT)
 
 # Small numbers make thresholds tie, and large ones go past what a float can hold.
-for limit in [4, 1000, 10**7, 9 * 10**14] * 6:
-    offers = [decimal_below(2**bits, 2) for bits in range(1, 64, 2)]
-    deal = random_deal(random.randrange(1, 15), limit)
-    check(deal, offers + offers_at_thresholds(deal))
+LIMITS = [4, 1000, 10**7, 9 * 10**14]
 
-most = 2**63 - 1
-extremes = [
-    Row("Ann", "shares", 1),
-    Row("Bo", "options", most, "9223372036854.775807"),
-    Row("Fund", "bond", most, "", "92233720368547758.07"),
-]
-check(extremes, ["92233720368547758.07", "92233720368547758.06"])
-check(extremes[:2], ["92233720368547758.07"])
+# The smallest also give ranks that are owed nothing, and caps that equal the preference.
+PREFERRED_LIMITS = [3, *LIMITS]
 
-# The old function's total is too large for 64 bits here, and so is the total of one holder.
-check([*extremes, extremes[2]], ["0", "1", "92233720368547758.07"])
 
-# Pairs of holders have the same error, and the summary has to name the first of each.
-twins = [Row(name, "shares", 500) for name in ["Zed", "Ann"]]
-twins += [Row(name, "options", 1500, "10") for name in ["Yan", "Bo"]]
-check(twins, ["20000"])
-check(twins[::-1], ["20000"])
+class Seeded(unittest.TestCase):
+    def setUp(self):
+        """Each test draws the same deals, whichever others are run."""
+        random.seed(self._testMethodName)
 
-# Half a cent a row would add up to dollars here, for shares and for bonds that aren't covered.
-check([Row(name, "shares", 1) for name in ["Ann", "Bo"] for _ in range(1000)], ["20012", "20008"])
-check([twins[0], *(Row(name, "bond", 1, "", "20") for name in ["Bo", "Cy"] for _ in range(1000))], ["20012"])
 
-check(random_deal(100_000, 10_000), ["5000000000"])
+class Offers(Seeded):
+    def test_random_shares_options_and_bonds(self):
+        for limit in LIMITS * 6:
+            deal = random_deal(limit, plain=random.randrange(1, 15))
+            with self.subTest(deal=deal):
+                check_offers(deal, of_every_size(2) + offers_at_thresholds(deal))
 
-# Preferred shares, where small numbers also give ranks that are owed nothing, and caps that equal the preference.
-for limit in [3, 4, 1000, 10**7, 9 * 10**14] * 6:
-    offers = [decimal_below(2**bits, 2) for bits in range(1, 64, 2)]
-    deal = with_preferred_rows(random_deal(random.randrange(1, 6), limit), random.randrange(1, 9), limit, [1, 2, 5, most])
-    check(deal, offers + offers_at_thresholds(deal))
+    def test_random_preferred_shares(self):
+        for limit in PREFERRED_LIMITS * 6:
+            deal = random_deal(limit, random.randrange(1, 6), preferred=random.randrange(1, 9), ranks=[1, 2, 5, MOST])
+            with self.subTest(deal=deal):
+                check_offers(deal, of_every_size(2) + offers_at_thresholds(deal))
 
-largest = "92233720368547758.07"
-senior = Row("Fund", "participating", most, "", "", largest, most, largest)
-check([extremes[0], senior, senior], ["0", "1", largest])
-check([extremes[0], senior._replace(preference="0.01"), Row("Bo", "preferred", most, "", "", "1", 1)], ["1", largest])
+    def test_the_largest_options_and_bond(self):
+        check_offers([ONE_SHARE, LARGEST_OPTIONS, LARGEST_BOND], [LARGEST_AMOUNT, "92233720368547758.06"])
+        check_offers([ONE_SHARE, LARGEST_OPTIONS], [LARGEST_AMOUNT])
 
-# The first offer runs out among tens of thousands of ranks, and the second covers them all.
-check(with_preferred_rows(random_deal(20_000, 10_000), 80_000, 10_000, range(1, most)), ["2000000", "10000000"])
+    def test_the_largest_preferences_caps_and_ranks(self):
+        check_offers([ONE_SHARE, LARGEST_CAPPED, LARGEST_CAPPED], ["0", "1", LARGEST_AMOUNT])
+        senior = Row("Bo", "preferred", MOST, preference="1", rank=1)
+        check_offers([ONE_SHARE, LARGEST_CAPPED._replace(preference="0.01"), senior], ["1", LARGEST_AMOUNT])
 
-# Prices per share. Those in tenths of a cent leave halves and ties, whose nearest cents often don't add up.
-for limit in [3, 4, 1000, 10**7, 9 * 10**14] * 4:
-    prices = [decimal_below(2**bits, 6) for bits in range(1, 64, 2)] + [decimal_below(100, 3) for _ in range(20)]
-    deal = with_preferred_rows(random_deal(random.randrange(1, 9), limit), random.randrange(1, 9), limit, [1, 2, most])
-    check_prices(deal, prices + prices_at_thresholds(deal))
+    def test_old_totals_too_large_for_64_bits(self):
+        check_offers([ONE_SHARE, LARGEST_OPTIONS, LARGEST_BOND, LARGEST_BOND], ["0", "1", LARGEST_AMOUNT])
 
-highest = "9223372036854.775807"
-check_prices(extremes[:2], ["0", highest])
-check_prices(extremes, ["0", "0.004999", "0.005", highest])
+    def test_the_summary_names_the_first_of_holders_with_the_same_error(self):
+        twins = [Row(name, "shares", 500) for name in ["Zed", "Ann"]]
+        twins += [Row(name, "options", 1500, "10") for name in ["Yan", "Bo"]]
+        check_offers(twins, ["20000"])
+        check_offers(twins[::-1], ["20000"])
 
-# Each holder's nearest cent would come to 10.00 more than the first offer, and 8.00 less than the second.
-check_prices([Row(f"Holder {i}", "shares", 1) for i in range(2000)], ["1.005", "1.004"])
+    def test_half_cents_on_many_rows_of_shares_do_not_add_up(self):
+        check_offers([Row(name, "shares", 1) for name in ["Ann", "Bo"] for _ in range(1000)], ["20012", "20008"])
 
-check_prices(with_preferred_rows(random_deal(50_000, 10_000), 50_000, 10_000, range(1, most)), ["0.012345"])
+    def test_half_cents_on_many_part_repaid_bonds_do_not_add_up(self):
+        bonds = [Row(name, "bond", 1, face_value="20") for name in ["Bo", "Cy"] for _ in range(1000)]
+        check_offers([Row("Zed", "shares", 500), *bonds], ["20012"])
+
+    def test_100_000_rows_of_shares_options_and_bonds(self):
+        check_offers(random_deal(10_000, plain=100_000), ["5000000000"])
+
+    def test_100_000_rows_with_preferred_shares(self):
+        # The first offer runs out among tens of thousands of ranks, and the second covers them all.
+        deal = random_deal(10_000, plain=20_000, preferred=80_000, ranks=range(1, MOST))
+        check_offers(deal, ["2000000", "10000000"])
+
+
+class Prices(Seeded):
+    def test_random_deals_of_every_kind(self):
+        for limit in PREFERRED_LIMITS * 4:
+            deal = random_deal(limit, random.randrange(1, 9), preferred=random.randrange(1, 9), ranks=[1, 2, MOST])
+
+            # Tenths of a cent leave halves and ties, whose nearest cents often don't add up.
+            tenths = [decimal_below(100, 3) for _ in range(20)]
+            with self.subTest(deal=deal):
+                check_prices(deal, of_every_size(6) + tenths + prices_at_thresholds(deal))
+
+    def test_the_highest_price_and_the_largest_offer(self):
+        check_prices([ONE_SHARE, LARGEST_OPTIONS], ["0", HIGHEST_PRICE])
+        check_prices([ONE_SHARE, LARGEST_OPTIONS, LARGEST_BOND], ["0", "0.004999", "0.005", HIGHEST_PRICE])
+
+    def test_nearest_cents_that_do_not_add_up(self):
+        # They'd come to 10.00 more than the first offer, and 8.00 less than the second.
+        check_prices([Row(f"Holder {i}", "shares", 1) for i in range(2000)], ["1.005", "1.004"])
+
+    def test_100_000_rows_of_every_kind(self):
+        check_prices(random_deal(10_000, plain=50_000, preferred=50_000, ranks=range(1, MOST)), ["0.012345"])
+
+
+if __name__ == "__main__":
+    unittest.main()
