@@ -23,9 +23,7 @@ None.
 
 ## Other rules
 ### The deal
-- A cap table needs at least one row of ordinary shares.
 - The offer covers the bonds that are repaid. Other debt, cash, fees and taxes are outside it.
-- Option holders pay nothing in. They're paid the price less the exercise price.
 - Every option counts as vested. Leave out any that the deal cancels.
 - The bonds or a rank are short if the offer is less than they and all before them are owed. Each of
   their rows then shows "part repaid" or "part preference", even one that gets nothing, is owed

@@ -1,18 +1,32 @@
 # share-price
 
-Works out a takeover's exact price per share, with options, convertible bonds and preferred shares
-counted. It compares that with the analysts' older Python function, which guesses three times and
-stops, and shows who that function assigned too much or too little.
+This command works out the exact price per share in a takeover, and what each holder is paid. The
+price depends on how many shares there are, but options, convertible bonds and preferred shares only
+become shares above certain prices, so each depends on the other.
 
-The analysts' own code wasn't supplied. The old function here was written from the spec's
-description, with the treasury stock method for options.
+The analysts' older Python function goes around that circle three times and stops. The command runs
+that function too, and shows who it assigned too much or too little. The analysts' own code wasn't
+supplied, so the old function here was written from the spec's description, with the treasury stock
+method for options.
 
 ## Running it
 Build it with `stet build`, which needs Python 3.11 or later and a C compiler. That writes tmp/main
 and the folder tmp/main.foreign, which has to stay beside it.
 
-Give it a cap table and one or more offers. An offer is the total that's paid to all holders. Each
-offer gets a table of payments, and a summary comes last.
+The command reads a cap table, which is a CSV file that lists who holds what. This one has ordinary
+shares, three grants of options, and a bond that can be converted into 2,000,000 shares.
+
+    $ cat examples/deal.csv
+    holder,kind,shares,exercise_price,face_value
+    Founders,shares,6000000,,
+    Investors,shares,4000000,,
+    Founders,options,500000,2.50,
+    Early staff,options,1500000,4.00,
+    Later staff,options,2000000,12.00,
+    Harbor Fund,bond,2000000,,30000000
+
+Give the command that file and one or more offers. An offer is the total that's paid to all holders.
+Each offer gets a table of payments, and a summary comes last.
 
     $ tmp/main examples/deal.csv 200000000
     Offer 200,000,000.00: exact price 14.375000 (201,250,000 / 14,000,000), old price 14.356713
@@ -29,12 +43,16 @@ offer gets a table of payments, and a summary comes last.
              Offer  Exact price  Old price    Too much  Too little  Most overpaid             Most underpaid
     200,000,000.00    14.375000  14.356713  181,773.66  181,773.65  Later staff (160,048.60)  Founders (108,625.30)
 
+Each ordinary share is paid the price. An option is exercised if the price is above its exercise price,
+and is paid the difference, so its holder pays nothing in. A bond is converted if its shares are worth
+more than its face value, and is otherwise repaid.
+
 The fraction after the exact price is its unrounded value: the offer, less the face values,
 preferences and caps that are paid and plus the exercise money, over the shares that take part. Those
 are the shares of rows that are sold, exercised, converted or participated. The old function rounds
 each payment by itself, so it can be a cent off on a row even when its price is right.
 
-`--summary` prints just the comparison across offers.
+With `--summary`, the command prints just the comparison across offers.
 
     $ tmp/main --summary examples/deal.csv 2e7 5e7 1e8 2.1e8 3e8
              Offer  Exact price  Old price       Too much  Too little  Most overpaid                Most underpaid
@@ -44,42 +62,14 @@ each payment by itself, so it can be a cent off on a row even when its price is 
     210,000,000.00    15.078125  15.059853     216,707.12  216,707.13  Later staff (187,983.38)     Founders (107,074.52)
     300,000,000.00    20.703125  20.695876      85,974.67   85,974.68  Later staff (74,579.04)      Founders (42,479.90)
 
-It exits with 2 for a bad command line or cap table, with 1 if the old function fails, and with 101
-if its output can't be written. One offer or price on 100,000 rows takes about a second, or a second
-and a half if they all have caps.
-
-## Starting from a price per share
-With `--per-share`, each number is a price per share, and the command works out what the whole deal
-costs. A price can't be negative, and has up to 6 decimal places. `--summary` works here too.
-
-    $ tmp/main --per-share examples/deal.csv 14.50
-    Offer 201,750,000.00: exact price 14.500000, old price 14.481488
-    Holder       Holding                                    Outcome           Payment  Old outcome     Old payment              Old error
-    Founders     6,000,000 shares                           sold        87,000,000.00  sold          86,888,926.59  111,073.41 too little
-    Founders     500,000 options at 2.5                     exercised    6,000,000.00  exercised      6,001,110.73      1,110.73 too much
-    Founders     in all                                                 93,000,000.00                92,890,037.32  109,962.68 too little
-    Investors    4,000,000 shares                           sold        58,000,000.00  sold          57,925,951.06   74,048.94 too little
-    Early staff  1,500,000 options at 4                     exercised   15,750,000.00  exercised     15,771,992.53     21,992.53 too much
-    Later staff  2,000,000 options at 12                    exercised    5,000,000.00  exercised      5,162,019.08    162,019.08 too much
-    Harbor Fund  bond of 30,000,000.00 or 2,000,000 shares  repaid      30,000,000.00  repaid        30,000,000.00                   none
-    Total                                                              201,750,000.00               201,749,999.99        0.01 too little
-
-             Offer  Exact price  Old price    Too much  Too little  Most overpaid             Most underpaid
-    201,750,000.00    14.500000  14.481488  184,011.61  184,011.62  Later staff (162,019.08)  Founders (109,962.68)
-
-Each row has its usual outcome at just that price, and the bonds and preferences are all covered,
-even at 0. The offer is what the rows are due together, to the nearest cent, with a half going up.
-The old function is given that offer. If any price makes an offer above 92,233,720,368,547,758.07,
-the command prints no tables, says that the offer would be too large, and exits with 2.
-
-Each holder is paid to the nearest cent too, unless the payments then wouldn't add up to the offer.
-In that case those nearest to half a cent are rounded the other way, until they do. Two holders of
-one share each, at 1.005, make an offer of 2.01, and are paid 1.01 and 1.00.
+One offer or price on 100,000 rows takes about a second, or a second and a half if they all have caps.
 
 ## The cap table
-It's a CSV file with these columns and `holder`. A holder may have several rows. The last three
-columns may be left out, and then count as empty, but a table with a `participating` row needs a `cap`
-column, even an empty one. An `exercise_price` has up to 6 decimal places, and the other amounts up to 2.
+The first line has the headings, which are `holder` and the columns below. A holder may have several
+rows, and at least one row has to be of the kind `shares`. The last three columns may be left out, and
+then count as empty, but a table with a `participating` row needs a `cap` column, even an empty one.
+An `exercise_price` has up to 6 decimal places, the other amounts have up to 2, and `shares` and `rank`
+are whole numbers.
 
 | `kind` | `shares` | `exercise_price` | `face_value` | `preference` | `rank` | `cap` |
 |-|-|-|-|-|-|-|
@@ -89,7 +79,7 @@ column, even an empty one. An `exercise_price` has up to 6 decimal places, and t
 | `preferred` | how many it converts into | empty | empty | for the whole row | from 1 up | empty |
 | `participating` | how many it converts into | empty | empty | for the whole row | from 1 up | optional, and at least the preference |
 
-Besides a row that doesn't fit those columns, these are refused, with the line:
+Besides a row that doesn't fit those columns, these are refused, and the message gives the line:
 - A quoted cell or heading that runs past the end of its line. A ditto mark starts one, and so does a
   name or a note of two lines. Commas and doubled quotes inside quotes are fine.
 - Anything but spaces under a blank heading. An unused column is ignored if it has a heading, or is empty.
@@ -106,10 +96,9 @@ Some slips can't be told from what was meant, so these are taken as written, wit
 - Caps under another heading beside an empty `cap` column, so that those rows have no cap.
 - A file cut short in its last cell.
 
-NOTES.md has the choices that were made where the spec is silent.
-
 ## Preferred shares
-A row's share value is its shares times the price.
+Preferred shares have a preference, which is an amount that they're paid ahead of ordinary shares.
+What they get depends on the row's share value, which is its shares times the price.
 
 | `kind` | When | It's paid | Outcome |
 |-|-|-|-|
@@ -120,13 +109,14 @@ A row's share value is its shares times the price.
 | | otherwise | its preference plus its share value | participated |
 
 If the offer is less than all face values and preferences together, the price is 0. The bonds are
-paid first, and then each rank from the lowest. The rows of a rank that's short share what's left by
-preference, and show "part preference" even if they get nothing.
+paid first, and then each rank from the lowest. Where the money runs out, the bonds share what's left by
+face value, or the rank's rows share it by preference.
 
 The old function knows nothing of preferences. It's given each `preferred` or `participating` row as
 that many ordinary shares, so the comparison shows what ignoring preferences costs each holder.
 examples/preferred.csv has both kinds:
 
+    $ cat examples/preferred.csv
     holder,kind,shares,exercise_price,face_value,preference,rank,cap
     Founders,shares,6000000,,,,,
     Staff,options,1500000,1.25,,,,
@@ -158,6 +148,51 @@ The first offer here runs out in rank 2, and the second takes Series B to its ca
              Offer  Exact price  Old price       Too much     Too little  Most overpaid             Most underpaid
      27,000,000.00     0.000000   2.221114  18,226,102.01  18,226,102.01  Founders (13,326,682.28)  Series B (14,447,215.72)
     150,000,000.00    10.513158  11.682690  11,110,585.25  11,110,585.25  Founders (7,017,192.19)   Series B (10,793,275.18)
+
+## Starting from a price per share
+With `--per-share`, each number is a price per share, and the command works out what the whole deal
+costs. A price can't be negative, and has up to 6 decimal places. `--summary` works here too.
+
+    $ tmp/main --per-share examples/deal.csv 14.50
+    Offer 201,750,000.00: exact price 14.500000, old price 14.481488
+    Holder       Holding                                    Outcome           Payment  Old outcome     Old payment              Old error
+    Founders     6,000,000 shares                           sold        87,000,000.00  sold          86,888,926.59  111,073.41 too little
+    Founders     500,000 options at 2.5                     exercised    6,000,000.00  exercised      6,001,110.73      1,110.73 too much
+    Founders     in all                                                 93,000,000.00                92,890,037.32  109,962.68 too little
+    Investors    4,000,000 shares                           sold        58,000,000.00  sold          57,925,951.06   74,048.94 too little
+    Early staff  1,500,000 options at 4                     exercised   15,750,000.00  exercised     15,771,992.53     21,992.53 too much
+    Later staff  2,000,000 options at 12                    exercised    5,000,000.00  exercised      5,162,019.08    162,019.08 too much
+    Harbor Fund  bond of 30,000,000.00 or 2,000,000 shares  repaid      30,000,000.00  repaid        30,000,000.00                   none
+    Total                                                              201,750,000.00               201,749,999.99        0.01 too little
+
+             Offer  Exact price  Old price    Too much  Too little  Most overpaid             Most underpaid
+    201,750,000.00    14.500000  14.481488  184,011.61  184,011.62  Later staff (162,019.08)  Founders (109,962.68)
+
+Each row has its usual outcome at just that price, and the bonds and preferences are all covered,
+even at 0. The offer is what the rows are due together, to the nearest cent, with a half going up.
+The old function is given that offer. If any price makes an offer above 92,233,720,368,547,758.07,
+the command prints no tables, says that the offer would be too large, and exits with 2.
+
+## Rounding
+Every outcome is decided at the unrounded price, and then the payments are rounded to cents that add up
+to the offer. Each holder's total is rounded down, and the cents that are left go to the holders who
+lost the most by that, or to the first listed of those who tie. A holder's total is then shared among
+their rows in the same way.
+
+So an offer that's a cent higher can pay a holder a cent less. Of three holders with 6, 6 and 2 shares,
+the third is paid 2.02 from an offer of 14.10, and 2.01 from an offer of 14.11.
+
+With `--per-share`, this pays each holder their nearest cent, unless the payments then wouldn't add up
+to the offer. In that case those nearest to half a cent are rounded the other way, until they do. Two
+holders of one share each, at 1.005, make an offer of 2.01, and are paid 1.01 and 1.00.
+
+## Exit codes
+| Code | When |
+|-|-|
+| 0 | Every table was printed. |
+| 1 | The old function failed. |
+| 2 | The command line or the cap table was refused, a price made too large an offer, or tmp/main.foreign is missing. |
+| 101 | The output couldn't be written, or Python's process was killed during a call. |
 
 ## What's proved
 The proofs start from a cap table that has been read and accepted, and stop at the figures that are
@@ -227,14 +262,27 @@ Of the comparison, whatever the old function returns:
 test/reference.py checks every figure that the built program prints against a separate solution in
 exact fractions, on random deals, offers beside each threshold and rank, prices beside each threshold,
 and 100,000 rows. It gets the old figures by calling the old function, which test/analysts.py pins to
-cases worked by hand.
-test/readme.py runs the examples on this page.
+cases worked by hand. test/readme.py runs the examples on this page.
 
 ## Where things are
-- analysts/three_passes.py is the old function, and src/old_method.stet and .py call it.
-- src/solver.stet finds the price, src/cents.stet rounds, and src/settlement.stet pays each row and
-  works out a price's offer.
-- src/cap_table.stet reads the table, and src/number_limit.stet tells whether a number is too large.
-- src/ranks.stet finds the rank at which an offer runs out.
+NOTES.md has the rules that must always hold, and the choices that were made where the spec is silent.
+A run goes through the code in this order:
+
+- src/main.stet reads the command line.
+- src/sheet.stet cleans up the CSV, and src/cap_table.stet says what each row means or why it's refused.
+  src/number_limit.stet tells whether an argument or a cell is too large.
+- src/offers.stet works out the offer that each argument makes.
 - src/holders.stet gathers each holder's rows, and src/partition.stet says that none is lost or shared.
+- src/settlement.stet shares an offer out. src/solver.stet finds the price, and src/ranks.stet finds
+  whether the offer runs out. Then src/in_full.stet or src/short.stet pays the rows, and src/cents.stet
+  rounds the payments.
+- src/old_method.stet and src/old_method.py call the old function, which is analysts/three_passes.py.
 - src/comparison.stet compares the two answers, and src/report.stet lays them out.
+
+src/deal_terms.stet states the terms that the payments are proved to meet, and src/proofs/ has the
+lemmas. A spec function is kept apart from the code that it checks, however alike they look, and a
+function named `compute_x` is the one that runs for the spec function `x`.
+
+Each module's tests are beside it, the whole command's are in src/main.tests and src/command/, and the
+scripts in test/ run the built program. To check a change, run `stet prove --thorough` and then
+`stet test --thorough --scripts`.

@@ -9,6 +9,7 @@ import unittest
 from pathlib import Path
 
 PROJECT = Path(__file__).resolve().parent.parent
+PROGRAMS = {"tmp/main": os.environ["PROGRAM"], "cat": "cat"}
 
 # An indented command, and the indented or empty lines after it.
 EXAMPLE = re.compile(r"^    \$ (.*)\n((?:(?:    (?!\$ ).*)?\n)*)", re.MULTILINE)
@@ -24,8 +25,7 @@ class Readme(unittest.TestCase):
         for command, shown in examples:
             with self.subTest(command):
                 program, *args = shlex.split(command)
-                self.assertEqual(program, "tmp/main")
-                run = subprocess.run([os.environ["PROGRAM"], *args], cwd=PROJECT, capture_output=True, text=True)
+                run = subprocess.run([PROGRAMS[program], *args], cwd=PROJECT, capture_output=True, text=True)
                 self.assertEqual((run.returncode, run.stderr), (0, ""))
                 self.assertEqual(run.stdout, textwrap.dedent(shown).rstrip("\n") + "\n")
 
