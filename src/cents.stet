@@ -112,9 +112,7 @@ pub fn apportion_by_holder(
   cents = in_row_order(holders, paid, numerators.size)
 
   // A holder's rows get just that holder's total.
-  prove every at, rows in holders { rows.sum(row => cents[row]) == totals[at] } by {
-    prove rows.map(row => cents[row]) == paid[at]
-  }
+  prove every at, rows in holders { rows.sum(row => cents[row]) == totals[at] }
 
   proof subtotals_add_up(holders, cents)
 

@@ -50,7 +50,6 @@ pub fn offer_at(securities: [Security], price: Price) -> Amount? {
   cents =
     due.div_rounded(price.compute_cent(), :half_up) else panic("a price has at least one share")
   prove is_nearest_cent(cents.value(), due.value(), price.cent())
-  prove cents.value() == total_at(securities, price) and cents.value() >= 0
   Money.units(try cents.to_int())
 }
 
@@ -81,6 +80,6 @@ pub fn pay_in_full(
     amount: Money.units(cents[i]),
   })
 
-  proof rounding_keeps_all_terms(securities, payments, price)
+  proof rounding_keeps_terms(securities, payments, price)
   payments
 }

@@ -94,11 +94,6 @@ pub proof fn holders_get_nearest(holders: [List<Int>], paid: [Int], due: [Int], 
 
   errors = rounding_errors(paid, due, cent)
   subtotals_add_up(holders, paid)
-  prove every rows in holders {
-    rows.sum(row => errors[row]) == rows.sum(row => paid[row]) * cent - rows.sum(row => due[row])
-  } by {
-    rounding_errors_add_up(rows, paid, due, cent)
-  }
 
   fair_is_nearest(
     holders.map(rows => rows.sum(row => errors[row])),

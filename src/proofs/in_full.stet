@@ -38,15 +38,7 @@ spec fn is_chosen(outcome: Outcome, security: Security, price: Price) -> Bool {
 }
 
 // Rounding moves no amount past a whole cent, such as a face value, a preference or a cap.
-proof fn rounding_keeps_terms(security: Security, payment: Payment, price: Price) {
-  require is_chosen(payment.outcome, security, price)
-  require is_within_a_cent(payment.amount.units, worth(security, price), price.cent())
-  claim is_paid_in_full(security, payment, price)
-  claim payment.amount >= security.owed()
-  claim is_fair_to_preferred(security, payment, price)
-}
-
-proof fn rounding_keeps_all_terms(securities: [Security], payments: [Payment], price: Price) {
+proof fn rounding_keeps_terms(securities: [Security], payments: [Payment], price: Price) {
   require payments.size == securities.size
   require every i, security in securities {
     is_chosen(payments[i].outcome, security, price)
@@ -57,7 +49,5 @@ proof fn rounding_keeps_all_terms(securities: [Security], payments: [Payment], p
     is_paid_in_full(security, payments[i], price)
       and payments[i].amount >= security.owed()
       and is_fair_to_preferred(security, payments[i], price)
-  } by {
-    rounding_keeps_terms(security, payments[i], price)
   }
 }

@@ -153,7 +153,6 @@ proof fn worth_rises(security: Security, high: Price, low: Price) {
     }
     :bond(count, _) | :preferred(count, _) => {
       owed = security.owed().units * 10_000 * high_scale * low_scale
-      mul_monotonic(low_micros * high_scale, high_micros * low_scale, count)
       prove worth(security, high) * low_scale == max(count * high_micros * low_scale, owed)
 
       // What's owed is the same at the lower price, and only the share value is less.
